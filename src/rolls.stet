@@ -10,7 +10,14 @@ pub data Roll { name: Text, yards: Length, swatches: List<Lab> } where swatches.
 // Two positions in a list, and the difference between what's at them.
 pub data Pair { first: Size, second: Size, difference: DeltaE }
 
-pub fn total_yards(rolls: [Roll]) -> Yards { rolls.sum(roll => Yards(roll.yards)) }
+// The rolls' exact length, in hundredths of a yard.
+pub spec fn hundredths(rolls: [Roll]) -> Int { rolls.sum(roll => roll.yards.units) }
+
+pub fn total_yards(rolls: [Roll]) -> Yards {
+  claim result.units == hundredths(rolls)
+
+  Yards.units(rolls.sum(roll => roll.yards.units))
+}
 
 // Any part of one roll may be sewn to any part of another, so two rolls differ by as much as their
 // two farthest swatches do. Averages would hide that.
