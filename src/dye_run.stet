@@ -1,0 +1,85 @@
+// Reads a dye run from CSV, which has a row for each swatch.
+import csv
+import unicode
+import ./cielab { Illuminant, Tristimulus, Xyz }
+import ./rolls { Length, Roll, Yards }
+
+// A roll as it was measured, before its readings are converted.
+pub data MeasuredRoll { name: Text, yards: Length, readings: List<Xyz> }
+
+pub data BadInput { message: Text }
+
+type Name = Text
+  where not unicode.trim(it).is_empty(), "can't be blank",
+    not it.chars.any(char => char.is_unsafe_to_print()), "can't have control characters"
+
+data Row { roll: Name, yards: Length?, x: Tristimulus, y: Tristimulus, z: Tristimulus }
+Row is csv.Csv
+
+// The rolls so far, by the keys of their names.
+type Tally { rolls: Map<Text, MeasuredRoll> = Map(), yards: Yards = 0 }
+
+fn bad_line(line: Int, problem: Str) -> BadInput {
+  BadInput { message: "{problem}, on line {line}" }
+}
+
+// Rows that might be about two rolls are refused, since a guess would lose or invent yardage.
+fn Tally.add(edit self, row: Row, line: Int) {
+  name = unicode.trim(row.roll)
+  key = unicode.name_key(name)
+  reading = Xyz { x: row.x, y: row.y, z: row.z }
+
+  if edit @rolls.get(key) is some(roll) {
+    if roll.name != name {
+      fail bad_line(line, "roll {roll.name} is also spelled {name}")
+    }
+
+    if row.yards is some(yards) and yards != roll.yards {
+      fail bad_line(line, "roll {name} changes from {roll.yards} to {yards} yards")
+    }
+
+    roll.readings.push(reading)
+    return
+  }
+
+  yards = row.yards else fail bad_line(line, "the first row of roll {name} needs its yards")
+
+  // Every later sum of lengths is part of this one, so none of them can overflow.
+  @yards = @yards.checked_add(yards) else fail bad_line(line, "there are too many yards to add up")
+  @rolls[key] = MeasuredRoll { name, yards, readings: [reading] }
+}
+
+// Returns the rolls in the order of their first rows.
+pub fn parse(text: Str) -> List<MeasuredRoll> {
+  var tally = Tally {}
+  {
+    var reader = csv.named_reader(text, ',')
+    reader.rename_columns(name => name.trim().lower_ascii())
+    while reader.next() {
+      // A spreadsheet saves an empty row as a line of commas.
+      if reader.row.all(cell => cell.is_blank()) { continue }
+      tally.add(reader.decode<Row>(csv.RecordOptions { trim_cells: true }), reader.line)
+    }
+  } catch e {
+    fail match e {
+      BadInput(problem) => problem
+      csv.ParseError(problem) => BadInput { message: "{problem}" }
+      csv.RecordError(problem) => BadInput { message: "{problem}" }
+    }
+  }
+
+  if tally.rolls.is_empty() { fail BadInput { message: "there are no rolls" } }
+  tally.rolls.values()
+}
+
+pub fn with_colors(measured: [MeasuredRoll], white: Illuminant) -> List<Roll> {
+  colors = cielab.convert(measured.flat_map(roll => roll.readings), white)
+  var rolls = List<Roll>(), start = 0
+  for roll in measured {
+    end = start + roll.readings.size
+    rolls.push(Roll { name: roll.name, yards: roll.yards, swatches: copy colors[start..end] })
+    start = end
+  }
+
+  rolls
+}

@@ -1,0 +1,83 @@
+const header = "roll,yards,X,Y,Z\n"
+
+fn problem_with(text: Str) -> Text {
+  _ = parse(text) catch e { return e.message }
+  "accepted"
+}
+
+test "a roll's rows needn't be together, or repeat its length" {
+  expect parse(header + "B,50.5,1,2,3\nA,40,4,5,6\nB,,7,8,9\nB,50.50,0,0,1000\n") == [
+    MeasuredRoll {
+      name: "B",
+      yards: 50.5,
+      readings: [
+        Xyz { x: 1.0, y: 2.0, z: 3.0 },
+        Xyz { x: 7.0, y: 8.0, z: 9.0 },
+        Xyz { x: 0.0, y: 0.0, z: 1000.0 },
+      ],
+    },
+    MeasuredRoll { name: "A", yards: 40, readings: [Xyz { x: 4.0, y: 5.0, z: 6.0 }] },
+  ]
+}
+
+test "a spreadsheet's export is read" {
+  expect parse("\u{feff}Z, Y ,X,Where,Roll,Yards\r\n3, 2 ,1,head,\"Vat 2, A \", 40\r\n,,,,,\r\n")
+    == [MeasuredRoll { name: "Vat 2, A", yards: 40, readings: [Xyz { x: 1.0, y: 2.0, z: 3.0 }] }]
+}
+
+test "rows that might be about two rolls are refused" {
+  expect problem_with(header + "A,50,1,2,3\nA,60,1,2,3")
+    == "roll A changes from 50.00 to 60.00 yards, on line 3"
+  expect problem_with(header + "A,50,1,2,3\na,50,1,2,3") == "roll A is also spelled a, on line 3"
+}
+
+test "a roll needs a name and a length" {
+  expect problem_with(header + " ,50,1,2,3") == "roll: can't be blank, on line 2"
+  expect problem_with(header + "\"A\nB\",50,1,2,3")
+    == "roll: can't have control characters, on line 2"
+  expect problem_with(header + "A,,1,2,3") == "the first row of roll A needs its yards, on line 2"
+  expect problem_with(header + "A,{each("0", "-5", "1.234", "long")},1,2,3")
+    .starts_with("yards: must be")
+}
+
+test "a reading that no fabric could give is refused" {
+  reading = each("-0.01", "1000.01", "NaN", "inf", "1e999", "", "blue")
+  expect problem_with(header + "A,50,1,{reading},3").starts_with("y: ")
+}
+
+test "lengths that can't be added up are refused" {
+  expect problem_with(header + "A,90000000000000000,1,2,3\nB,90000000000000000,1,2,3")
+    == "there are too many yards to add up, on line 3"
+}
+
+test "a file with no rolls, or without a column, is refused" {
+  expect problem_with(each("", header)) == "there are no rolls"
+  expect problem_with("roll,yards,X,Y\nA,50,1,2")
+    == "z: there's no column with this name, on line 2"
+  expect problem_with("roll,yards,X,Y,Z,x\nA,50,1,2,3,4")
+    == "two columns have the same name, on line 1"
+  expect problem_with(header + "A,50,1,2")
+    == "a row has a different number of cells than the header, on line 2"
+}
+
+test "damaged input is read or refused, with no panic" (position: u16, new_byte: u8?) {
+  var bytes = copy (header + "\"A\",50.25,11.5,12,1e1\nB,7,1,2,3\nA,,4,5,6\n").bytes
+  at = Int(position) % bytes.size
+  if new_byte is some(byte) { bytes[at] = byte } else { bytes.truncate(at) }
+  _ = problem_with(bytes.utf8_lossy())
+}
+
+test "each roll gets the colors of its own readings" (rows: List<(u8, Xyz)>, white: Illuminant) {
+  var text = header + "R0,1,0,0,0\n"
+  for (number, xyz) in rows {
+    text.add("R{number % 4},{number % 4 + 1},{xyz.x},{xyz.y},{xyz.z}\n")
+  }
+
+  rolls = with_colors(parse(text), white)
+  expect rolls.sum(roll => roll.swatches.size) == rows.size + 1
+  for roll in rolls[1..] {
+    own = rows.filter(row => "R{row.0 % 4}" == roll.name)
+    expect roll.swatches == cielab.convert(own.map(row => row.1), white)
+    expect roll.yards == Yards(own[0].0 % 4 + 1)
+  }
+}
