@@ -38,6 +38,13 @@ pub fn Roll.difference_from(self, other: Roll) -> DeltaE {
   worst
 }
 
+// Most pairs of rolls don't match, and this stops at the first two swatches that show it.
+pub fn Roll.is_within(self, tolerance: DeltaE, other: Roll) -> Bool {
+  claim if @difference_from(other) returns worst { result == (worst <= tolerance) }
+
+  @swatches.all(mine => other.swatches.all(theirs => difference(mine, theirs) <= tolerance))
+}
+
 // Returns the two of this roll's swatches that differ most, or none if it has only one.
 pub fn Roll.worst_swatches(self) -> Pair? { worst_pair(@swatches, difference) }
 
