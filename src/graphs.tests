@@ -1,0 +1,48 @@
+// Helpers for testing the search.
+import random
+import ./matches { Graph, Group }
+
+// Rolls of 1 to 9 units, any two of which match by the given chance.
+pub fn random_graph(seed: Int, size: Size, percent: Int, min_lot: Int) -> Graph {
+  var rng = random.new(seed)
+  lengths = List.filled_by(size, _ => 1 + rng.below(9))
+  Graph(lengths, min_lot, (_, _) => rng.below(100) < percent)
+}
+
+// Returns what these lots sell, or none if they break a rule.
+pub fn sold_by(graph: Graph, lots: [Group]) -> Int? {
+  var seen = Set<Size>(), sold = 0
+  for lot in lots {
+    var length = 0
+    for roll in lot {
+      if seen.has(roll) { return none }
+      if lot.any(other => other != roll and not graph.matches[roll].has(other)) { return none }
+      seen.add(roll)
+      length += graph.lengths[roll]
+    }
+
+    if length < graph.min_lot { return none }
+    sold += length
+  }
+
+  sold
+}
+
+// The slow model. It tries every way to leave each roll over, add it to a lot or start a lot with
+// it, and returns the most that can be sold and the fewest lots that sell that much.
+pub fn best_of_all(graph: Graph, lots: List<Group> = [], roll: Size = 0) -> (Int, Int) {
+  if roll == graph.size() {
+    sold = sold_by(graph, lots) else return (0, 0)
+    return (sold, lots.size)
+  }
+
+  var choices: List<List<Group>> = [lots, lots + [[roll]]]
+  for at, lot in lots {
+    var joined = copy lots
+    joined[at].push(roll)
+    if lot.all(other => graph.matches[roll].has(other)) { choices.push(joined) }
+  }
+
+  outcomes = choices.map(choice => best_of_all(graph, choice, roll + 1))
+  outcomes.min_by(((sold, count)) => (-sold, count)) else panic("there's always a choice")
+}
