@@ -46,3 +46,22 @@ pub fn best_of_all(graph: Graph, lots: List<Group> = [], roll: Size = 0) -> (Int
   outcomes = choices.map(choice => best_of_all(graph, choice, roll + 1))
   outcomes.min_by(((sold, count)) => (-sold, count)) else panic("there's always a choice")
 }
+
+// Rolls scattered around one color, as a dye run's are, that match if they're within `reach`.
+pub fn scattered_graph(seed: Int, size: Size, reach: F64, min_lot: Int) -> Graph {
+  var rng = random.new(seed)
+  lengths = List.filled_by(size, _ => rng.between(40, 120))
+  points = List.filled_by(size, _ => (rng.normal(), rng.normal() * 0.6, rng.normal() * 0.6))
+  Graph(lengths, min_lot, (first, second) => {
+    (p, q) = (points[first], points[second])
+    (p.0 - q.0).hypot(p.1 - q.1).hypot(p.2 - q.2) <= reach
+  })
+}
+
+// Rolls that can all be sold, in lots of five with nothing to spare, among many other matches.
+pub fn planted_graph(seed: Int, lot_count: Size, percent: Int) -> Graph {
+  var rng = random.new(seed)
+  Graph(List.filled(5 * lot_count, 60), 300, (first, second) => {
+    first % lot_count == second % lot_count or rng.below(100) < percent
+  })
+}
