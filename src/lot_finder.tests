@@ -1,0 +1,32 @@
+import ./graphs { random_graph, sold_by }
+
+fn every_roll(graph: Graph) -> BitSet { BitSet.new().complement(graph.size()) }
+
+fn subsets(size: Size) -> List<Group> {
+  if size == 0 { return [[]] }
+  smaller = subsets(size - 1)
+  smaller + smaller.map(subset => subset + [size - 1])
+}
+
+test "it finds a lot exactly when some subset is one" (seed: u32, percent: u8, min_lot: u8) {
+  graph = random_graph(seed, 8, 20 + percent % 81, min_lot % 30)
+  lots = subsets(8).filter(subset => sold_by(graph, [subset]) is not none)
+  for roll in 0..8 {
+    match lot_around(graph, roll, every_roll(graph)) {
+      :found(lot) => expect lot.has(roll) and lots.has(lot.sorted())
+      :impossible => expect not lots.any(lot => lot.has(roll))
+      :gave_up => panic("eight rolls are well within the budget")
+    }
+  }
+}
+
+test "it uses only the rolls that it's offered" {
+  graph = Graph([50, 50, 50, 50], 150, (_, _) => true)
+  expect lot_around(graph, 0, BitSet.of([2, 3])) is :found(lot) and lot.sorted() == [0, 2, 3]
+  expect lot_around(graph, 0, BitSet.of([0, 3])) == :impossible
+}
+
+test "running out of budget isn't taken to mean that there's no lot" {
+  graph = Graph([50, 50, 50, 50], 200, (_, _) => true)
+  expect lot_around(graph, 0, every_roll(graph), budget: 4) == :gave_up
+}
