@@ -1,6 +1,4 @@
-import ./graphs { random_graph, sold_by }
-
-fn every_roll(graph: Graph) -> BitSet { BitSet.new().complement(graph.size()) }
+import ./graphs { every_roll, random_graph, sold_by }
 
 fn subsets(size: Size) -> List<Group> {
   if size == 0 { return [[]] }

@@ -1,0 +1,83 @@
+// Searches for the lots that make the most fabric sellable. That's NP-hard, so small families of
+// rolls are solved exactly and large ones approximately, and the answer says how close it is.
+import bitset { BitSet }
+import ./annealing
+import ./exhaustive
+import ./lot_finder { lot_around }
+import ./matches { Graph, Group }
+
+pub data Found {
+  lots: List<Group>,
+  shortfall: Int,  // no grouping sells more than this much beyond what these lots do
+}
+
+// Makes lots from the `available` rolls. The longest lot comes first.
+pub fn find_lots(
+  graph: Graph,
+  available: BitSet,
+  exact_up_to: Size = exhaustive.max_rolls,
+) -> Found {
+  var lots = List<Group>(), shortfall = 0
+  for family in graph.families(without_hopeless(graph, available)) {
+    part = graph.part(family)
+    is_exact = family.size <= exact_up_to
+    found = if is_exact {
+      exhaustive.best_lots(part)
+    } else {
+      polished(part, annealing.good_lots(part))
+    }
+
+    if not is_exact {
+      shortfall += part.lengths.sum() - found.sum(lot => part.length_of(lot))
+    }
+
+    for lot in found { lots.push(lot.map(at => family[at]).sorted()) }
+  }
+
+  lots.sort_by(lot => (-graph.length_of(lot), lot[0]))
+  Found { lots, shortfall }
+}
+
+// Drops the rolls that can't be in any lot, which makes families smaller and the shortfall tighter.
+fn without_hopeless(graph: Graph, take rolls: BitSet) -> BitSet {
+  var in_some_lot = BitSet.new()
+  for roll in rolls.list() {
+    if in_some_lot.has(roll) { continue }
+    match lot_around(graph, roll, rolls) {
+      :found(lot) => in_some_lot.add_all(BitSet.of(lot))
+      :impossible => rolls.remove(roll)
+      :gave_up => {}
+    }
+  }
+
+  rolls
+}
+
+// Makes the improvements that a dyer would spot, and that a random search can miss.
+fn polished(graph: Graph, take lots: List<Group>) -> List<Group> {
+  var leftovers = BitSet.of(lots.flat_map(lot => lot)).complement(graph.size())
+  for roll in leftovers.list() {
+    if leftovers.has(roll) and lot_around(graph, roll, leftovers) is :found(lot) {
+      leftovers.remove_all(BitSet.of(lot))
+      lots.push(lot)
+    }
+  }
+
+  for roll in leftovers.list() {
+    if lots.find_where(lot => graph.fits(roll, lot)) is some(at) { lots[at].push(roll) }
+  }
+
+  // Annealing doesn't mind how many lots there are, but a buyer would rather have a few long ones.
+  lots.sort_by(lot => -graph.length_of(lot))
+  for at in reverse 0..lots.size { share_out(graph, edit lots, at) }
+  lots
+}
+
+// Moves a lot's rolls into the other lots and removes it, if every one of them fits somewhere.
+// They match each other already, so several can go to the same lot.
+fn share_out(graph: Graph, edit lots: List<Group>, at: Size) {
+  rolls = lots.remove(at)
+  homes = rolls.filter_map(roll => lots.find_where(lot => graph.fits(roll, lot)))
+  if homes.size < rolls.size { return lots.insert(at, rolls) }
+  for index, roll in rolls { lots[homes[index]].push(roll) }
+}

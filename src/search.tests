@@ -1,0 +1,51 @@
+import ./graphs { best_of_all, every_roll, random_graph, scattered_graph, sold_by }
+
+test "small runs get the best grouping there is" (seed: u32, size: u8, percent: u8, min_lot: u8) {
+  graph = random_graph(seed, size % 8, 10 + percent % 91, min_lot % 25)
+  found = find_lots(graph, every_roll(graph))
+  (sold, lot_count) = best_of_all(graph)
+  expect sold_by(graph, found.lots) == sold and found.lots.size == lot_count
+  expect found.shortfall == 0
+}
+
+test "the shortfall of an approximate search is never understated" {
+  graph = scattered_graph(each(0..10), 14, 1.3, 300)
+  found = find_lots(graph, every_roll(graph), exact_up_to: 0)
+  sold = sold_by(graph, found.lots) else panic("the lots break a rule")
+  best = sold_by(graph, exhaustive.best_lots(graph)) else panic("the best lots break a rule")
+  expect sold <= best <= sold + found.shortfall
+}
+
+test "an approximate search counts each leftover that some lot could have held" {
+  // Only two of the first three rolls can be sold, and the fourth matches nothing.
+  graph = Graph([50, 60, 70, 80], 100, (first, second) => second == first + 1 and second < 3)
+  expect find_lots(graph, every_roll(graph), exact_up_to: 0)
+    == Found { lots: [[1, 2]], shortfall: 50 }
+  expect find_lots(graph, every_roll(graph)) == Found { lots: [[1, 2]], shortfall: 0 }
+}
+
+test "a roll that isn't available is in no lot" {
+  graph = Graph([50, 50, 200], 100, (_, _) => true)
+  expect find_lots(graph, BitSet.of([0, 1])).lots == [[0, 1]]
+  expect find_lots(graph, BitSet.of([0])).lots.is_empty()
+}
+
+test "many rolls that all match make one lot" {
+  graph = Graph(List.filled(60, 50), each(0, 50, 200, 3_000), (_, _) => true)
+  expect find_lots(graph, every_roll(graph))
+    == Found { lots: [every_roll(graph).list()], shortfall: 0 }
+}
+
+test "polishing keeps the rules, and leaves over no roll that fits a lot" (
+  seed: u32,
+  percent: u8,
+  min_lot: u8,
+) {
+  graph = random_graph(seed, 25, percent % 101, min_lot % 30)
+  rough = annealing.good_lots(graph, steps_per_roll: 1)
+  lots = polished(graph, rough)
+  expect sold_by(graph, lots) is some(sold) and sold >= rough.sum(lot => graph.length_of(lot))
+  for roll in 0..graph.size() {
+    expect lots.any(lot => lot.has(roll)) or not lots.any(lot => graph.fits(roll, lot))
+  }
+}
