@@ -26,7 +26,7 @@ fn complete(graph: Graph, edit lot: Group, take candidates: BitSet, edit budget:
   needed = graph.min_lot - graph.length_of(lot)
   if needed <= 0 { return true }
 
-  while may_supply(graph, candidates, needed) {
+  while may_supply(graph, copy candidates, needed) {
     choices = candidates.list()
     budget -= choices.size
     if budget < 0 { fail OutOfBudget {} }
@@ -45,9 +45,10 @@ fn complete(graph: Graph, edit lot: Group, take candidates: BitSet, edit budget:
   false
 }
 
-fn matches_among(graph: Graph, roll: Size, take others: BitSet) -> BitSet {
-  others.retain_all(graph.matches[roll])
-  others
+fn matches_among(graph: Graph, roll: Size, others: BitSet) -> BitSet {
+  var matches = copy graph.matches[roll]
+  matches.retain_all(others)
+  matches
 }
 
 // Returns false only if no rolls among these both match and reach the length that's needed. It

@@ -79,6 +79,21 @@ spec fn swatches_match(first: Roll, second: Roll, tolerance: DeltaE) -> Bool {
   }
 }
 
+// Every roll appears exactly once, and the yardage adds up.
+pub spec fn Plan.accounts_for(self, rolls: [Roll]) -> Bool {
+  each_appears_once = every roll: Roll {
+    @lots.sum(lot => copies(lot.rolls, roll))
+        + copies(@leftovers, roll)
+        + @held.count(each => identical(each.roll, roll))
+      == copies(rolls, roll)
+  }
+
+  yardage = @lots.sum(lot => hundredths(lot.rolls))
+    + hundredths(@leftovers)
+    + @held.sum(each => each.roll.yards.units)
+  each_appears_once and yardage == hundredths(rolls)
+}
+
 spec fn copies(rolls: [Roll], roll: Roll) -> Int { rolls.count(each => identical(each, roll)) }
 
 pub type BadLot = poor_match | too_short
@@ -89,23 +104,7 @@ pub data Proposal { lot_count: Size, lot_numbers: List<Size?> }
 pub fn Plan.from_proposal(rolls: [Roll], terms: Terms, proposal: Proposal) -> Plan {
   require proposal.lot_numbers.size == rolls.size
   claim if succeeds { result.terms == terms }
-
-  // Every roll appears exactly once, and the yardage adds up.
-  claim if succeeds {
-    every roll: Roll {
-      result.lots.sum(lot => copies(lot.rolls, roll))
-          + copies(result.leftovers, roll)
-          + result.held.count(each => identical(each.roll, roll))
-        == copies(rolls, roll)
-    }
-  }
-
-  claim if succeeds {
-    result.lots.sum(lot => hundredths(lot.rolls))
-        + hundredths(result.leftovers)
-        + result.held.sum(each => each.roll.yards.units)
-      == hundredths(rolls)
-  }
+  claim if succeeds { result.accounts_for(rolls) }
 
   var groups = List.filled(proposal.lot_count, List<Roll>())
   var leftovers = List<Roll>(), held = List<HeldRoll>()

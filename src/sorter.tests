@@ -1,0 +1,36 @@
+import ./ciede2000 { DeltaE, difference }
+import ./graphs { best_of_all }
+import ./helpers { gray }
+import ./rolls { Length, total_yards }
+
+const terms = Terms { tolerance: 1.00, swatch_tolerance: 0.75, min_lot: 100 }
+
+test "a slow drift isn't chained into one lot" {
+  rolls = List.filled_by(6, at => gray("R{at}", 50, [48.5 + 0.6 * F64(at)]))
+  lots = sort_rolls(rolls, terms).plan.lots
+  expect lots.map(lot => lot.rolls.map(roll => roll.name).join(" ")) == ["R0 R1", "R2 R3", "R4 R5"]
+}
+
+test "a roll that's held back doesn't count toward a lot" {
+  plan = sort_rolls([gray("A", 60, [50.0]), gray("B", 60, [49.5, 50.5])], terms).plan
+  expect plan.lots.is_empty() and plan.leftovers[0].name == "A" and plan.held[0].roll.name == "B"
+}
+
+fn all_within(first: Roll, second: Roll, limit: DeltaE) -> Bool {
+  first.swatches.all(mine => second.swatches.all(theirs => difference(mine, theirs) <= limit))
+}
+
+test "it sells as much as the best grouping of the even rolls" (drawn: List<(u8, u8, u8)>) {
+  var rolls = List<Roll>()
+  for at, (yards, shade, drift) in drawn.first_items(7) {
+    head = 49.0 + F64(shade % 9) / 4.0
+    rolls.push(gray("R{at}", Length(20 + yards % 100), [head, head + F64(drift % 5) / 4.0]))
+  }
+
+  even = rolls.filter(roll => all_within(roll, roll, 0.75))
+  model =
+    Graph(even.map(roll => roll.yards.units), 10_000, (i, j) => all_within(even[i], even[j], 1))
+  sorted = sort_rolls(rolls, terms)
+  expect sorted.plan.lots.sum(lot => total_yards(lot.rolls)).units == best_of_all(model).0
+  expect sorted.plan.held.size == rolls.size - even.size and sorted.shortfall == 0
+}
