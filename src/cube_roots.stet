@@ -8,6 +8,13 @@ pub port Libm {
 
 pub type WrongAnswer = wrong_count(asked: Size, answered: Size) | wrong_root(number: F64, root: F64)
 
+pub fn WrongAnswer.message(self) -> Text {
+  match self {
+    :wrong_count(asked, answered) => "the C library gave {answered} cube roots for {asked} numbers"
+    :wrong_root(number, root) => "the C library gave {root} as the cube root of {number}"
+  }
+}
+
 // glibc's cbrt may be off by 4 units in the last place, and cubing triples that. This allows about
 // 45, which is still far below anything that a color reading can show.
 const relative_error = 1e-14

@@ -51,7 +51,10 @@ fn average_color(roll: Roll) -> Text {
   "L* {l}  a* {a}  b* {b}"
 }
 
-fn mean_text(values: [F64]) -> Text { (values.sum() / F64(values.size)).to_fixed(2).pad_start(6) }
+fn mean_text(values: [F64]) -> Text {
+  digits = (values.sum() / F64(values.size)).to_fixed(2)
+  (if digits == "-0.00" { "0.00" } else { digits }).pad_start(6)
+}
 
 fn held_section(held: [HeldRoll]) -> Text {
   var rows = List<List<Text>>()
