@@ -72,6 +72,12 @@ pub fn parse(text: Str) -> List<MeasuredRoll> {
   tally.rolls.values()
 }
 
+// Some software writes XYZ with white at 1. Read with white at 100, those are all nearly black, so
+// rolls that don't match would seem to. A very deep black could really read like this.
+pub fn may_be_on_unit_scale(measured: [MeasuredRoll]) -> Bool {
+  measured.all(roll => roll.readings.all(reading => reading.y <= 1.1))
+}
+
 pub fn with_colors(measured: [MeasuredRoll], white: Illuminant) -> List<Roll> {
   colors = cielab.convert(measured.flat_map(roll => roll.readings), white)
   var rolls = List<Roll>(), start = 0

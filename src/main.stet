@@ -47,7 +47,12 @@ fn read_rolls(file: cli.FileOrDash) -> List<MeasuredRoll> {
 }
 
 fn run(options: Options) -> Text {
-  rolls = dye_run.with_colors(read_rolls(options.file), options.illuminant)
+  measured = read_rolls(options.file)
+  if dye_run.may_be_on_unit_scale(measured) {
+    Log.line("shadelots: warning: every swatch is nearly black. Is white Y = 100 in this file?")
+  }
+
+  rolls = dye_run.with_colors(measured, options.illuminant)
   report.text(sorter.sort_rolls(rolls, options.terms()), options.illuminant)
 }
 

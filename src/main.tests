@@ -81,6 +81,14 @@ test "input that's wrong or missing is refused" with scenarios {
   })
 }
 
+test "readings that seem to have white at 1 get a warning" with scenarios {
+  with_tool(() => {
+    outcome = run_command("- -t 1 -m 50", input: "roll,yards,X,Y,Z\nA,60,0.86,0.91,0.98")
+    expect outcome.exit_code == 0 and outcome.stderr.contains("Is white Y = 100")
+    expect run_command("- -t 1 -m 50", input: "roll,yards,X,Y,Z\nA,60,1.4,1.5,1.7").stderr == ""
+  })
+}
+
 test "a wrong cube root stops the run" with scenarios {
   with_tool(() => {
     Libm.cbrt.answer_next([0.0, 0.6, 0.0])
