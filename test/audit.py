@@ -1,0 +1,101 @@
+#!/usr/bin/env python3
+"""Runs the built program, $PROGRAM, on the samples and on a large dye run, and audits each report.
+
+The colors are worked out again here, from the standards, with nothing taken from the program.
+"""
+import csv
+import os
+import random
+import re
+import subprocess
+from decimal import Decimal
+from itertools import combinations, product
+from math import atan2, ceil, cos, exp, hypot, pi, radians, sin, sqrt, tau
+from pathlib import Path
+
+SAMPLES = Path(__file__).resolve().parent.parent / "samples"
+
+
+def lab(row):
+    ratios = float(row["X"]) / 94.811, float(row["Y"]) / 100, float(row["Z"]) / 107.304
+    x, y, z = (t ** (1 / 3) if t > (6 / 29) ** 3 else t * 841 / 108 + 4 / 29 for t in ratios)
+    return 116 * y - 16, 500 * (x - y), 200 * (y - z)
+
+
+def delta_e(first, second):
+    (l1, a1, b1), (l2, a2, b2) = first, second
+    c7 = ((hypot(a1, b1) + hypot(a2, b2)) / 2) ** 7
+    g = (1 - sqrt(c7 / (c7 + 25**7))) / 2
+    c1, c2 = hypot(a1 * (1 + g), b1), hypot(a2 * (1 + g), b2)
+    h1, h2 = atan2(b1, a1 * (1 + g)), atan2(b2, a2 * (1 + g))
+    turn = (h2 - h1 + pi) % tau - pi
+    l, c, h = (l1 + l2) / 2, (c1 + c2) / 2, (h1 + turn / 2) % tau
+    t = (1 - 0.17 * cos(h - radians(30)) + 0.24 * cos(2 * h)
+         + 0.32 * cos(3 * h + radians(6)) - 0.2 * cos(4 * h - radians(63)))
+    dl = (l2 - l1) / (1 + 0.015 * (l - 50) ** 2 / sqrt(20 + (l - 50) ** 2))
+    dc = (c2 - c1) / (1 + 0.045 * c)
+    dh = 2 * sqrt(c1 * c2) * sin(turn / 2) / (1 + 0.015 * c * t)
+    theta = radians(30) * exp(-(((h - radians(275)) / radians(25)) ** 2))
+    rotation = -2 * sqrt(c**7 / (c**7 + 25**7)) * sin(2 * theta)
+    return sqrt(dl**2 + dc**2 + dh**2 + rotation * dc * dh)
+
+
+def worst(pairs):
+    return Decimal(ceil(100 * max((delta_e(*pair) for pair in pairs), default=0))) / 100
+
+
+def audit(path, tolerance, min_lot, sells_at_least):
+    yards, colors = {}, {}
+    with open(path) as file:
+        for row in csv.DictReader(file):
+            yards[row["roll"]] = Decimal(row["yards"])
+            colors.setdefault(row["roll"], []).append(lab(row))
+
+    command = [os.environ["PROGRAM"], path, "-t", tolerance, "-m", str(min_lot)]
+    report = subprocess.run(command, check=True, capture_output=True, encoding="utf-8").stdout
+    _, *sections, totals = report.split("\n\n")
+
+    seen, sums = [], {"Sellable": 0, "Left over": 0, "Held back": 0}
+    for section in sections:
+        title, *lines = section.splitlines()
+        names = [line.split()[0] for line in lines]
+        length = sum(yards[name] for name in names)
+        kind = "Sellable" if title.startswith("Lot") else title.split(":")[0]
+        seen += names
+        sums[kind] += length
+        assert f", {length:,.2f} yd" in title, title
+
+        for name, line in zip(names, lines):
+            spread = worst(combinations(colors[name], 2))
+            assert (spread > Decimal(tolerance)) == (kind == "Held back"), line
+            assert kind != "Held back" or line.endswith(f"differ by {spread:.2f}"), line
+
+        if kind == "Sellable":
+            gaps = {(a, b): worst(product(colors[a], colors[b])) for a, b in combinations(names, 2)}
+            shown, a, b = re.search(r"worst match (\S+) between (\S+) and (\S+)", title).groups()
+            assert Decimal(shown) == gaps[a, b] == max(gaps.values()) <= Decimal(tolerance), title
+            assert length >= min_lot, title
+
+    assert sorted(seen) == sorted(yards), "a roll is missing or repeated"
+    for label, length in [*sums.items(), ("Total", sum(yards.values()))]:
+        assert re.search(rf"^{label} +{length:,.2f} yd", totals, re.MULTILINE), totals
+    assert sums["Sellable"] >= sells_at_least, totals
+
+
+def write_large_run(path, count):
+    rng = random.Random(1)
+    with open(path, "w") as file:
+        file.write("roll,yards,X,Y,Z\n")
+        for number in range(count):
+            yards, depth = rng.randint(45, 115), rng.gauss(1, 0.05)
+            shade = [value * depth * rng.gauss(1, 0.012) for value in (20.5, 12.5, 5.5)]
+            for _ in range(3):
+                x, y, z = (value * rng.gauss(1, 0.002) for value in shade)
+                file.write(f"R{number},{yards},{x:.3f},{y:.3f},{z:.3f}\n")
+
+
+audit(SAMPLES / "navy-twill.csv", "1", 200, sells_at_least=660.5)
+audit(SAMPLES / "khaki-drift.csv", "0.8", 350, sells_at_least=1874.5)
+audit(SAMPLES / "red-three-vats.csv", "1", 500, sells_at_least=4200)
+write_large_run("large.csv", 1000)
+audit("large.csv", "1", 800, sells_at_least=70_000)
