@@ -17,3 +17,21 @@
 5. The worst match shown for a lot is really its worst.
 6. No cube root from C is used unless cubing it gives the number back.
 7. The report says that no grouping sells more only when that's so.
+
+## Other rules
+- Differences are rounded up to hundredths. One that equals the tolerance is within it, and a lot
+  that's exactly the smallest size is acceptable.
+- CIEDE2000's three weights are all 1. A buyer's figure for 2:1:1 or for CMC isn't the same measure.
+- Lengths and tolerances have at most two decimal places. More are refused, and not rounded.
+- X, Y and Z are each from 0 to 1000. If no swatch has Y above 1.1, the run is sorted with a warning,
+  since the file may have white at 1.
+- Columns may be in any order and either case, and others are ignored, as are empty rows.
+- A roll's rows needn't be together. Its first gives its length, and later ones repeat that or leave
+  it blank. Two lengths for one roll are refused, and so are two names that differ only in case.
+- Any mistake in the file stops the whole run, and so does a file with no rolls.
+- A roll with one swatch is never held back. A roll's swatches are numbered from 1, in file order.
+- Among groupings that sell the same, fewer lots are preferred, though in a family of more than 16
+  rolls they may not be the fewest.
+- The longest lot is listed first, and rolls are in file order. A lot of one roll has no worst match.
+- The L\*, a\* and b\* beside a roll are its swatches' average, and play no part in the sorting.
+- The same file and options always give the same report. Reordering its rows may change the lots.
