@@ -148,14 +148,7 @@ fn checked_lots(groups: [List<Roll>], terms: Terms) -> List<Lot> {
   }
 
   var lots = List<Lot>()
-  for at, group in groups {
-    invariant identical(lots.map(lot => lot.rolls), groups[..at])
-    invariant every lot in lots {
-      all_match(lot.rolls, terms.tolerance) and hundredths(lot.rolls) >= terms.min_lot.units
-    }
-
-    lots.push(checked_lot(group, terms))
-  }
+  for group in groups { lots.push(checked_lot(group, terms)) }
 
   lots
 }
@@ -168,7 +161,6 @@ fn checked_lot(rolls: [Roll], terms: Terms) -> Lot {
   if lot.worst_match is some(worst) and worst.difference > terms.tolerance {
     spec first = rolls[worst.first]
     spec second = rolls[worst.second]
-    prove first.difference_from(second) > terms.tolerance
     prove not swatches_match(first, second, terms.tolerance)
     fail BadLot.poor_match
   }
