@@ -31,6 +31,16 @@ pub fn sold_by(graph: Graph, lots: [Group]) -> Int? {
   sold
 }
 
+fn subsets(size: Size) -> List<Group> {
+  if size == 0 { return [[]] }
+  smaller = subsets(size - 1)
+  smaller + smaller.map(subset => subset + [size - 1])
+}
+
+pub fn every_lot(graph: Graph) -> List<Group> {
+  subsets(graph.size()).filter(subset => sold_by(graph, [subset]) is not none)
+}
+
 // The slow model. It tries every way to leave each roll over, add it to a lot or start a lot with
 // it, and returns the most that can be sold and the fewest lots that sell that much.
 pub fn best_of_all(graph: Graph, lots: List<Group> = [], roll: Size = 0) -> (Int, Int) {

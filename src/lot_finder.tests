@@ -1,14 +1,8 @@
-import ./graphs { every_roll, random_graph, sold_by }
-
-fn subsets(size: Size) -> List<Group> {
-  if size == 0 { return [[]] }
-  smaller = subsets(size - 1)
-  smaller + smaller.map(subset => subset + [size - 1])
-}
+import ./graphs { every_lot, every_roll, random_graph }
 
 test "it finds a lot exactly when some subset is one" (seed: u32, percent: u8, min_lot: u8) {
   graph = random_graph(seed, 8, 20 + percent % 81, min_lot % 30)
-  lots = subsets(8).filter(subset => sold_by(graph, [subset]) is not none)
+  lots = every_lot(graph)
   for roll in 0..8 {
     match lot_around(graph, roll, every_roll(graph)) {
       :found(lot) => expect lot.has(roll) and lots.has(lot.sorted())

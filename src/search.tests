@@ -1,4 +1,4 @@
-import ./graphs { best_of_all, every_roll, random_graph, scattered_graph, sold_by }
+import ./graphs { best_of_all, every_lot, every_roll, random_graph, scattered_graph, sold_by }
 
 test "small runs get the best grouping there is" (seed: u32, size: u8, percent: u8, min_lot: u8) {
   graph = random_graph(seed, size % 8, 10 + percent % 91, min_lot % 25)
@@ -22,6 +22,35 @@ test "an approximate search counts each leftover that some lot could have held" 
   expect find_lots(graph, every_roll(graph), exact_up_to: 0)
     == Found { lots: [[1, 2]], shortfall: 50 }
   expect find_lots(graph, every_roll(graph)) == Found { lots: [[1, 2]], shortfall: 0 }
+}
+
+test "the shortfall adds up every large family's leftovers, and no small family's" {
+  // These are chains of five, three and five rolls, so each has to leave one roll over.
+  lengths = [51, 60, 60, 60, 60, 52, 60, 60, 54, 60, 60, 60, 60]
+  graph = Graph(lengths, 100, (first, second) => second == first + 1 and second is not 5 | 8)
+  (exact_up_to, shortfall) = each((2, 51 + 52 + 54), (3, 51 + 54), (4, 51 + 54), (5, 0))
+  found = find_lots(graph, every_roll(graph), exact_up_to)
+  expect sold_by(graph, found.lots) == 600 and found.shortfall == shortfall
+}
+
+// Annealing gets a small graph right, so even a shortfall of 0 would seem to be enough. It has to
+// be enough whatever annealing finds.
+test "an approximate search's ceiling is every roll that's in some lot" (
+  seed: u32,
+  percent: u8,
+  min_lot: u8,
+) {
+  graph = random_graph(seed, 8, 15 + percent % 40, 8 + min_lot % 12)
+  found = find_lots(graph, every_roll(graph), exact_up_to: 0)
+  hopeful = Set.of(every_lot(graph).flat_map(lot => lot)).keys()
+  expect sold_by(graph, found.lots) == graph.length_of(hopeful) - found.shortfall
+}
+
+test "a roll isn't dropped just because the search for its lot gave up" {
+  graph = Graph(List.filled(210, 50), 210 * 50, (_, _) => true)
+  expect lot_around(graph, 0, every_roll(graph)) == :gave_up
+  expect find_lots(graph, every_roll(graph))
+    == Found { lots: [every_roll(graph).list()], shortfall: 0 }
 }
 
 test "a roll that isn't available is in no lot" {

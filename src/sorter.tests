@@ -16,15 +16,26 @@ test "a roll that's held back doesn't count toward a lot" {
   expect plan.lots.is_empty() and plan.leftovers[0].name == "A" and plan.held[0].roll.name == "B"
 }
 
+// Each roll matches only its neighbors, so an odd number of them leaves one over.
+fn drift(name: Str, count: Size, yards: Length, darkest: F64) -> List<Roll> {
+  List.filled_by(count, at => gray("{name}{at}", yards, [darkest + 0.8 * F64(at)]))
+}
+
+test "the shortfall is in yards, and comes from the families of more than 16 rolls" {
+  rolls = drift("A", 17, 50.25, 25.0) + drift("B", 15, 70, 42.0) + drift("C", 17, 60.01, 58.0)
+  sorted = sort_rolls(rolls, terms)
+  expect total_yards(sorted.plan.leftovers) == 180.26 and sorted.shortfall == 110.26
+}
+
 fn all_within(first: Roll, second: Roll, limit: DeltaE) -> Bool {
   first.swatches.all(mine => second.swatches.all(theirs => difference(mine, theirs) <= limit))
 }
 
 test "it sells as much as the best grouping of the even rolls" (drawn: List<(u8, u8, u8)>) {
   var rolls = List<Roll>()
-  for at, (yards, shade, drift) in drawn.first_items(7) {
+  for at, (yards, shade, spread) in drawn.first_items(7) {
     head = 49.0 + F64(shade % 9) / 4.0
-    rolls.push(gray("R{at}", Length(20 + yards % 100), [head, head + F64(drift % 5) / 4.0]))
+    rolls.push(gray("R{at}", Length(20 + yards % 100), [head, head + F64(spread % 5) / 4.0]))
   }
 
   even = rolls.filter(roll => all_within(roll, roll, 0.75))
