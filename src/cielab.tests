@@ -11,6 +11,36 @@ test "white and black are the ends of the gray axis" {
   expect colors[0].is_near(100.0, 0.0, 0.0) and colors[1].is_near(0.0, 0.0, 0.0)
 }
 
+// Each light's title, the X and Z of its white (ASTM E308), and its usual CIE chromaticity x and y.
+table published(white: Illuminant) -> (Str, F64, F64, F64, F64) {
+  :d65_10 => ("D65/10°", 94.811, 107.304, 0.31382, 0.33100)
+  :d65_2  => ("D65/2°", 95.047, 108.883, 0.31272, 0.32903)
+  :d50_10 => ("D50/10°", 96.720, 81.427, 0.34773, 0.35952)
+  :d50_2  => ("D50/2°", 96.422, 82.521, 0.34567, 0.35851)
+  :a_10   => ("A/10°", 111.144, 35.200, 0.45117, 0.40594)
+  :a_2    => ("A/2°", 109.850, 35.585, 0.44758, 0.40745)
+  :f11_10 => ("F11/10°", 103.863, 65.607, 0.38541, 0.37123)
+  :f11_2  => ("F11/2°", 100.962, 64.350, 0.3805, 0.3769)
+}
+
+test "each light has its title, and its published white reads as white" {
+  white = each(Illuminant.all)
+  (title, x, z, _, _) = published(white)
+  expect white.title == title
+  expect convert([Xyz { x, y: 100.0, z }], white) == [Lab { l: 100.0, a: 0.0, b: 0.0 }]
+}
+
+// These figures aren't the table's, so they would show a slip that had been copied to the test.
+test "each white has its light's chromaticity" {
+  white = each(Illuminant.all)
+  (_, _, _, x, y) = published(white)
+  total = white.x + white_y + white.z
+
+  // Published tables agree less closely on F11, whose spectrum has narrow peaks.
+  slack = if white is :f11_10 | :f11_2 { 0.0002 } else { 0.00002 }
+  expect (white.x / total - x).abs() < slack and (white_y / total - y).abs() < slack
+}
+
 test "sRGB's red and blue have their published values" {
   colors = convert(
     [Xyz { x: 41.24564, y: 21.26729, z: 1.93339 }, Xyz { x: 18.04375, y: 7.2175, z: 95.03041 }],
