@@ -49,15 +49,37 @@ fn Tally.add(edit self, row: Row, line: Int) {
   @rolls[key] = MeasuredRoll { name, yards, readings: [reading] }
 }
 
+// A name may be repeated if its column is ignored. The reader allows that only of a blank name.
+fn column_names(header: [Text]) -> List<Text> {
+  names = header.map(name => name.trim().lower_ascii())
+  names.map(name => {
+    is_repeated = names.count(other => other == name) > 1
+    if is_repeated and not csv.column_names<Row>().has(name) { "" } else { name }
+  })
+}
+
+// Puts the header in the form that Row expects, and takes out the empty rows, which a spreadsheet
+// saves as lines of commas. Every other row stays on its line, for the sake of messages.
+fn tidied(text: Str) -> Text {
+  var reader = csv.reader(text, ','), tidy = "", line = 1
+  while reader.next() {
+    if reader.row.all(cell => cell.is_blank()) { continue }
+    cells = if tidy.is_empty() { column_names(reader.row) } else { copy reader.row }
+    tidy.add("\n".repeat(reader.line - line))
+    csv.add_exact_row(edit tidy, cells, ',', :lf)
+    line = reader.line + 1 + cells.sum(cell => cell.count("\n"))
+  }
+
+  tidy
+}
+
 // Returns the rolls in the order of their first rows.
 pub fn parse(text: Str) -> List<MeasuredRoll> {
   var tally = Tally {}
   {
-    var reader = csv.named_reader(text, ',')
-    reader.rename_columns(name => name.trim().lower_ascii())
+    tidy = tidied(text)
+    var reader = csv.named_reader(tidy, ',')
     while reader.next() {
-      // A spreadsheet saves an empty row as a line of commas.
-      if reader.row.all(cell => cell.is_blank()) { continue }
       tally.add(reader.decode<Row>(csv.RecordOptions { trim_cells: true }), reader.line)
     }
   } catch e {

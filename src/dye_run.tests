@@ -25,6 +25,23 @@ test "a spreadsheet's export is read" {
     == [MeasuredRoll { name: "Vat 2, A", yards: 40, readings: [Xyz { x: 1.0, y: 2.0, z: 3.0 }] }]
 }
 
+test "other columns are ignored, even if they share a name" {
+  others = each("note,note", "Note, note", ",")
+  expect parse("roll,yards,{others},X,Y,Z\nA,50,head,7,1,2,3") == parse(header + "A,50,1,2,3")
+}
+
+test "an empty row is ignored wherever it is, and still counts as a line" {
+  empty = each("", "  ", ",", ",,,,", " ,\"\",,,,,") + each("\n", "\r\n")
+  text = "{empty}{header}{empty}A,50,1,2,3\n{empty}"
+  expect parse(text) == parse(header + "A,50,1,2,3")
+  expect problem_with(text + "A,60,1,2,3") == "roll A changes from 50.00 to 60.00 yards, on line 6"
+}
+
+test "a line break in a cell counts as a line" {
+  expect problem_with("roll,yards,X,Y,Z,note\nA,50,1,2,3,\"torn,\nmended\"\n,\nB,,1,2,3,")
+    == "the first row of roll B needs its yards, on line 5"
+}
+
 test "rows that might be about two rolls are refused" {
   expect problem_with(header + "A,50,1,2,3\nA,60,1,2,3")
     == "roll A changes from 50.00 to 60.00 yards, on line 3"
