@@ -76,7 +76,17 @@ pub fn Graph.of_rolls(rolls: [Roll], terms: Terms) -> Graph {
 }
 
 pub fn Graph.size(self) -> Size { @lengths.size }
-pub fn Graph.length_of(self, group: [Size]) -> Int { group.sum(roll => @lengths[roll]) }
+
+pub fn Graph.length_of(self, group: [Size]) -> Int {
+  claim result == @exact_length(group)
+
+  group.sum(roll => @lengths[roll])
+}
+
+// This is `length_of` for proofs, in which it can't overflow or panic.
+pub spec fn Graph.exact_length(self, group: [Size]) -> Int {
+  group.sum(roll => @lengths.get(roll) else 0)
+}
 
 pub fn Graph.fits(self, roll: Size, group: [Size]) -> Bool {
   group.all(member => @matches[roll].has(member))
@@ -134,7 +144,6 @@ pub fn Graph.families(self, take unvisited: BitSet) -> List<Group> {
 
       others = @matches[family[visited]].list()
       for at, other in others {
-        invariant is_split(before, family, unvisited)
         invariant every k in 0..at { not unvisited.has(others[k]) }
 
         if unvisited.remove(other) { family.push(other) }
