@@ -88,6 +88,10 @@ pub spec fn Graph.exact_length(self, group: [Size]) -> Int {
   group.sum(roll => @lengths.get(roll) else 0)
 }
 
+pub spec fn Graph.exact_total(self, groups: [Group]) -> Int {
+  groups.sum(group => @exact_length(group))
+}
+
 pub fn Graph.fits(self, roll: Size, group: [Size]) -> Bool {
   group.all(member => @matches[roll].has(member))
 }

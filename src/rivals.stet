@@ -17,6 +17,10 @@ pub spec fn length_if(graph: Graph, roll: Int, counts: Bool) -> Int {
 
 pub spec fn all_rolls(graph: Graph) -> [Int] { range_list(0, graph.lengths.size) }
 
+pub spec fn total_sold(graph: Graph, rival: Rival) -> Int {
+  all_rolls(graph).sum(roll => length_if(graph, roll, is_sold(rival, roll)))
+}
+
 pub spec fn lot_length(graph: Graph, rival: Rival, lot: Size) -> Int {
   all_rolls(graph).sum(roll => length_if(graph, roll, lot_of(rival, roll) == lot))
 }
