@@ -18,7 +18,7 @@ pub fn Terms.reason_to_hold(self, roll: Roll) -> Pair? {
   if worst.difference > @swatch_tolerance { worst } else { none }
 }
 
-spec fn is_even(roll: Roll, limit: DeltaE) -> Bool {
+pub spec fn is_even(roll: Roll, limit: DeltaE) -> Bool {
   every j in 0..roll.swatches.size {
     every i in 0..j { difference(roll.swatches[i], roll.swatches[j]) <= limit }
   }
