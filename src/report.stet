@@ -89,6 +89,8 @@ fn total_row(label: Str, rolls: [Roll]) -> List<Text> {
 }
 
 fn verdict(shortfall: Yards) -> Text {
+  claim result.starts_with("No grouping sells more") == (shortfall.units == 0)
+
   if shortfall == 0 { return "No grouping sells more.\n" }
   "This is the best grouping found. Another might sell up to {yards_text(shortfall)} more.\n"
 }

@@ -1,3 +1,4 @@
+import ./cielab { Lab }
 import ./helpers { gray }
 import ./plan { Terms }
 
@@ -40,7 +41,17 @@ test "the report has the lots, the leftovers, the held rolls and the totals" {
 }
 
 test "a grouping that may not be the best says so" {
-  sorted = Sorted { ..sorter.sort_rolls([gray("A", 60, [50.0])], terms), shortfall: 60 }
+  (units, shown) = each((1, "0.01"), (6_000, "60.00"), (123_456, "1,234.56"))
+  sorted = Sorted {
+    ..sorter.sort_rolls([gray("A", 60, [50.0])], terms),
+    shortfall: Yards.units(units),
+  }
+
   expect text(sorted, :a_2)
-    .ends_with("This is the best grouping found. Another might sell up to 60.00 yd more.\n")
+    .ends_with("This is the best grouping found. Another might sell up to {shown} yd more.\n")
+}
+
+test "the color beside a roll is its swatches' average" {
+  swatches: List<Lab> = [Lab { l: 50.0, a: 10.0, b: -20.0 }, Lab { l: 50.2, a: 10.4, b: -20.6 }]
+  expect average_color(Roll { name: "A", yards: 60, swatches }) == "L*  50.10  a*  10.20  b* -20.30"
 }
