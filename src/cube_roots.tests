@@ -23,6 +23,19 @@ test "a wrong root is refused" {
   expect checked([8.0, 27.0]) fails :wrong_root(_, _)
 }
 
+// The claims use `cubes_to` too, so only a test can notice if it's loosened.
+test "the check allows one part in 10^14, for the darkest readings as for the lightest" {
+  root = each(2.0, 0.25, 0.001, 1e-30)
+  number = root * root * root
+  direction = each(1.0, -1.0)
+
+  // Cubing triples an error.
+  Libm.cbrt.answer_next([root * (1.0 + direction * 0.25e-14)])
+  expect checked([number]) succeeds
+  Libm.cbrt.answer_next([root * (1.0 + direction * 0.4e-14)])
+  expect checked([number]) fails :wrong_root(_, _)
+}
+
 test "roots in the wrong order are refused" {
   Libm.cbrt.answer_next([3.0, 2.0])
   expect checked([8.0, 27.0]) fails :wrong_root(_, _)
@@ -33,3 +46,5 @@ test "too few or too many roots are refused" {
   Libm.cbrt.answer_next(List.filled(count, 2.0))
   expect checked([8.0, 8.0]) fails :wrong_count(2, _)
 }
+
+expect WrongAnswer.wrong_count(6, 3).message() == "the C library gave 3 cube roots for 6 numbers"

@@ -13,6 +13,9 @@ import ./report
 import ./rolls { Yards }
 import ./sorter
 
+// The C library is only reached through the function that checks its answers.
+claim never uses cube_roots.Libm except [cube_roots.checked]
+
 type Tolerance = DeltaE where it >= 0, "can't be negative"
 type MinLot = Yards where it >= 0, "can't be negative"
 
