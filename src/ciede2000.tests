@@ -36,6 +36,12 @@ test "it gives the published differences, in both directions" {
   expect unrounded(second, first).round_to(4) == row[6]
 }
 
+// The published pairs hardly depend on which turn of the circle the mean is given in.
+test "the mean of two hues is on the shorter way round, and from 0 to 360" {
+  expect hue_between(10.0, 50.0) == 30.0 and hue_between(10.0, 190.0) == 100.0
+  expect hue_between(10.0, 330.0) == 350.0 and hue_between(30.0, 350.0) == 10.0
+}
+
 test "a difference is rounded up" {
   // Around a lightness of 50, two grays differ by just their lightness.
   expect difference(Lab { l: 49.5, a: 0.0, b: 0.0 }, Lab { l: 50.5, a: 0.0, b: 0.0 }) == 1.00

@@ -45,7 +45,26 @@ test "a line break in a cell counts as a line" {
 test "rows that might be about two rolls are refused" {
   expect problem_with(header + "A,50,1,2,3\nA,60,1,2,3")
     == "roll A changes from 50.00 to 60.00 yards, on line 3"
+  expect problem_with(header + "A,50,1,2,3\nA,49.99,1,2,3")
+    == "roll A changes from 50.00 to 49.99 yards, on line 3"
   expect problem_with(header + "A,50,1,2,3\na,50,1,2,3") == "roll A is also spelled a, on line 3"
+  expect problem_with(header + "Écru,50,1,2,3\nécru,50,1,2,3")
+    == "roll Écru is also spelled écru, on line 3"
+}
+
+test "a no-break space after a name doesn't make another roll" {
+  expect parse(header + "A\u{a0},50,1,2,3\nA,50,4,5,6") == parse(header + "A,50,1,2,3\nA,50,4,5,6")
+}
+
+test "a row is only ignored if all of it is empty" {
+  expect problem_with("note,{header}torn,,,,,") == "roll: can't be blank, on line 2"
+  expect parse("note,{header},A,50,1,2,3") == parse(header + "A,50,1,2,3")
+}
+
+test "one swatch with Y above 1.1 shows that white is at 100" {
+  dark = header + "A,50,9,1.1,9\nB,50,1,0.5,1\n"
+  expect may_be_on_unit_scale(parse(dark))
+  expect not may_be_on_unit_scale(parse(dark + "B,50,1,1.101,1"))
 }
 
 test "a roll needs a name and a length" {

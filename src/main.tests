@@ -56,6 +56,30 @@ test "each option takes effect" with scenarios {
   })
 }
 
+test "the heading names the light that was chosen" with scenarios {
+  with_tool(() => {
+    expect run_command("grays.csv -t 1 -m 100 --illuminant d50-2").stdout
+      .contains("(CIEDE2000, D50/2°)")
+  })
+}
+
+test "a roll's own swatches get the buyer's tolerance, unless another is given" with scenarios {
+  with_tool(() => {
+    expect run_command("grays.csv -t 0.39 -m 100").stdout.contains("Held back: 1 roll")
+    expect run_command("grays.csv -t 0.4 -m 100").stdout.contains("Left over: 3 rolls")
+    expect run_command("grays.csv -t 2 -m 100 --swatch-tolerance 2")
+      == run_command("grays.csv -t 2 -m 100")
+  })
+}
+
+test "a tolerance of 0 sells only rolls that read the same" with scenarios {
+  input = "roll,yards,X,Y,Z\nA,60,17,18,19\nB,50,17,18,19.001\nC,40,17,18,19"
+  with_tool(() => {
+    expect run_command("- -t 0 -m 100", input).stdout
+      .contains("Lot 1: 2 rolls, 100.00 yd, worst match 0.00 between A and C\n")
+  })
+}
+
 test "terms that make no sense are refused" with scenarios {
   (arguments, message) = each(
     ("-m 100", "--tolerance"),

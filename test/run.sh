@@ -25,5 +25,8 @@ expect_text out 'Lot 1: 2 rolls, 110.00 yd'
 expect_exit 2 "$PROGRAM" missing --tolerance 1 --min-lot 100
 expect_text err 'no such file or folder'
 
+expect_exit 3 sh -c '"$PROGRAM" run.csv --tolerance 1 --min-lot 100 > /dev/full'
+expect_text err 'the report is incomplete'
+
 expect_exit 0 "$PROGRAM" --help
 expect_text out usage
