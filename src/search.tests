@@ -65,6 +65,17 @@ test "many rolls that all match make one lot" {
     == Found { lots: [every_roll(graph).list()], shortfall: 0 }
 }
 
+test "polishing makes a lot of leftovers that add up to one" {
+  graph = Graph([100, 60, 40], 100, (first, _) => first == 1)
+  expect polished(graph, [[0]]) == [[0], [1, 2]]
+}
+
+test "a roll that's in no lot adds nothing to the shortfall, even among many matches" {
+  // These are eight sets of five, and a roll matches all but its own set. So a lot has eight rolls.
+  graph = Graph(List.filled(40, 50), 9 * 50, (first, second) => first % 8 != second % 8)
+  expect find_lots(graph, every_roll(graph)) == Found { lots: [], shortfall: 0 }
+}
+
 test "polishing keeps the rules, and leaves over no roll that fits a lot" (
   seed: u32,
   percent: u8,

@@ -13,7 +13,8 @@ pub data Sorted {
   shortfall: Yards,  // no grouping sells more than this much beyond what the plan does
 }
 
-pub fn sort_rolls(rolls: [Roll], terms: Terms) -> Sorted {
+// It has no clock or outside source of chance, so the same rolls always give the same lots.
+pub fn sort_rolls(rolls: [Roll], terms: Terms) -> Sorted uses nothing {
   claim result.plan.terms == terms
   claim result.plan.accounts_for(rolls)
 

@@ -27,6 +27,13 @@ test "the shortfall is in yards, and comes from the families of more than 16 rol
   expect total_yards(sorted.plan.leftovers) == 180.26 and sorted.shortfall == 110.26
 }
 
+test "a family of 16 rolls is solved exactly" {
+  // Each lot takes three rolls, so one is left over.
+  rolls = List.filled_by(16, at => gray("R{at}", 40, [46.5 + 0.45 * F64(at)]))
+  sorted = sort_rolls(rolls, terms)
+  expect total_yards(sorted.plan.leftovers) == 40 and sorted.shortfall == 0
+}
+
 fn all_within(first: Roll, second: Roll, limit: DeltaE) -> Bool {
   first.swatches.all(mine => second.swatches.all(theirs => difference(mine, theirs) <= limit))
 }

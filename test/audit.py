@@ -44,7 +44,14 @@ def worst(pairs):
     return Decimal(ceil(100 * max((delta_e(*pair) for pair in pairs), default=0))) / 100
 
 
-def audit(path, tolerance, min_lot, sells_at_least):
+def shortfall(last_line):
+    if last_line == "No grouping sells more.":
+        return 0
+    pattern = r"This is the best grouping found\. Another might sell up to (\S+) yd more\."
+    return Decimal(re.fullmatch(pattern, last_line)[1].replace(",", ""))
+
+
+def audit(path, tolerance, min_lot, sells_at_least, ceiling):
     yards, colors = {}, {}
     with open(path) as file:
         for row in csv.DictReader(file):
@@ -55,7 +62,7 @@ def audit(path, tolerance, min_lot, sells_at_least):
     report = subprocess.run(command, check=True, capture_output=True, encoding="utf-8").stdout
     _, *sections, totals = report.split("\n\n")
 
-    seen, sums = [], {"Sellable": 0, "Left over": 0, "Held back": 0}
+    seen, lots, sums = [], [], {"Sellable": 0, "Left over": 0, "Held back": 0}
     for section in sections:
         title, *lines = section.splitlines()
         names = [line.split()[0] for line in lines]
@@ -64,9 +71,11 @@ def audit(path, tolerance, min_lot, sells_at_least):
         seen += names
         sums[kind] += length
         assert f", {length:,.2f} yd" in title, title
+        assert names == [name for name in yards if name in names], f"not in file order: {title}"
 
         for name, line in zip(names, lines):
             spread = worst(combinations(colors[name], 2))
+            assert f" {yards[name]:,.2f} yd " in line, line
             assert (spread > Decimal(tolerance)) == (kind == "Held back"), line
             assert kind != "Held back" or line.endswith(f"differ by {spread:.2f}"), line
 
@@ -75,11 +84,14 @@ def audit(path, tolerance, min_lot, sells_at_least):
             shown, a, b = re.search(r"worst match (\S+) between (\S+) and (\S+)", title).groups()
             assert Decimal(shown) == gaps[a, b] == max(gaps.values()) <= Decimal(tolerance), title
             assert length >= min_lot, title
+            lots.append(length)
 
     assert sorted(seen) == sorted(yards), "a roll is missing or repeated"
+    assert lots == sorted(lots, reverse=True), "the longest lot isn't first"
     for label, length in [*sums.items(), ("Total", sum(yards.values()))]:
         assert re.search(rf"^{label} +{length:,.2f} yd", totals, re.MULTILINE), totals
     assert sums["Sellable"] >= sells_at_least, totals
+    assert sums["Sellable"] + shortfall(totals.splitlines()[-1]) == ceiling, totals
 
 
 def write_large_run(path, count):
@@ -94,8 +106,9 @@ def write_large_run(path, count):
                 file.write(f"R{number},{yards},{x:.3f},{y:.3f},{z:.3f}\n")
 
 
-audit(SAMPLES / "navy-twill.csv", "1", 200, sells_at_least=660.5)
-audit(SAMPLES / "khaki-drift.csv", "0.8", 350, sells_at_least=1874.5)
-audit(SAMPLES / "red-three-vats.csv", "1", 500, sells_at_least=4200)
+# These figures are from the program itself. They show if its search or its ceiling changes.
+audit(SAMPLES / "navy-twill.csv", "1", 200, sells_at_least=660.5, ceiling=660.5)
+audit(SAMPLES / "khaki-drift.csv", "0.8", 350, sells_at_least=1874.5, ceiling=1874.5)
+audit(SAMPLES / "red-three-vats.csv", "1", 500, sells_at_least=4200, ceiling=4246)
 write_large_run("large.csv", 1000)
-audit("large.csv", "1", 800, sells_at_least=70_000)
+audit("large.csv", "1", 800, sells_at_least=79_000, ceiling=79_519)
