@@ -101,6 +101,14 @@ pub fn may_be_on_unit_scale(measured: [MeasuredRoll]) -> Bool {
 }
 
 pub fn with_colors(measured: [MeasuredRoll], white: Illuminant) -> List<Roll> {
+  claim if succeeds {
+    result.size == measured.size and every at, roll in measured {
+      result[at].name == roll.name
+        and result[at].yards == roll.yards
+        and result[at].swatches.size == roll.readings.size
+    }
+  }
+
   colors = cielab.convert(measured.flat_map(roll => roll.readings), white)
   var rolls = List<Roll>(), start = 0
   for roll in measured {
