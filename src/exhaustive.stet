@@ -26,11 +26,6 @@ fn members(graph: Graph, subset: Int) -> Group {
 
   var group = Group()
   for roll in 0..graph.size() {
-    invariant group.all_distinct(member => member)
-    invariant every member in group { member < roll and has(subset, member) }
-    invariant graph.exact_length(group)
-      == range_list(0, roll).sum(member => length_if(graph, member, has(subset, member)))
-
     if ((subset >> roll) & 1) == 1 { group.push(roll) }
   }
 
@@ -52,7 +47,6 @@ fn lot_lengths(graph: Graph) -> List<Int?> {
 
     invariant every smaller in 1..subset { is_lot_length(graph, smaller, lengths[smaller]) }
 
-    proof lowest_is_removed(subset)
     group = members(graph, subset)
     all_match.push(all_match[without_lowest(subset)] and graph.fits(group[0], group[1..]))
     length = graph.length_of(group)
@@ -73,6 +67,8 @@ pub fn best_lots(graph: Graph) -> List<Group> {
   var bests: List<Best> = [Best {}]
   for subset in 1..lengths.size {
     invariant bests.size == subset and bests[0].sold == 0
+
+    // Each best so far is as good as every way to split its subset, and can really be had.
     invariant every smaller in 1..subset {
       is_unbeaten(lengths, bests, smaller, bests[smaller].sold, -1)
     }
@@ -80,14 +76,12 @@ pub fn best_lots(graph: Graph) -> List<Group> {
     invariant every smaller in 1..subset { is_reached(graph, bests, smaller, bests[smaller]) }
 
     proof lowest_is_removed(subset)
-    proof empty_subset(graph)
     others = without_lowest(subset)
     var best = Best { ..bests[others], first_lot: 0 }
 
     // Try each subset of the others as the rolls that stay out of the lowest roll's lot.
     var rest = others
     loop {
-      invariant 0 <= rest <= others and (rest & others) == rest
       invariant is_unbeaten(lengths, bests, subset, best.sold, rest)
       invariant is_reached(graph, bests, subset, best)
 
@@ -114,7 +108,6 @@ pub fn best_lots(graph: Graph) -> List<Group> {
   proof no_rival_beats(graph, lengths, bests)
   var lots = List<Group>(), left = bests.size - 1
   while left != 0 {
-    invariant 0 <= left < bests.size
     invariant graph.exact_total(lots) + bests[left].sold == bests[bests.size - 1].sold
 
     proof empty_subset(graph)

@@ -65,6 +65,7 @@ pub fn worst_pair<T>(items: [T], measure: fn(T, T) -> DeltaE) -> Pair? {
   if items.size < 2 { return none }
   var worst = Pair { first: 0, second: 1, difference: measure(items[0], items[1]) }
   for second in 2..items.size {
+    // No two of the earlier items differ by more than the worst so far.
     invariant every j in 0..second {
       every i in 0..j { measure(items[i], items[j]) <= worst.difference }
     }

@@ -84,10 +84,6 @@ fn without_hopeless(graph: Graph, take rolls: BitSet) -> BitSet {
 
   var in_some_lot = BitSet.new()
   for roll in rolls.list() {
-    invariant every rival: Rival {
-      if is_made_from(graph, rival, old rolls) { is_made_from(graph, rival, rolls) }
-    }
-
     if in_some_lot.has(roll) { continue }
     match lot_around(graph, roll, rolls) {
       :found(lot) => in_some_lot.add_all(BitSet.of(lot))

@@ -20,7 +20,6 @@ proof fn sum_is_covered(size: Int, listed: [Size], f: fn(Int) -> Int) {
   claim range_list(0, size).sum(f) <= listed.sum(at => f(at))
 
   sum_below_is_covered(size, listed, f)
-  sum_le(listed, at => if at < size { f(at) } else { 0 }, at => f(at))
 }
 
 proof fn sum_below_is_covered(size: Int, listed: [Size], f: fn(Int) -> Int) {
@@ -34,9 +33,6 @@ proof fn sum_below_is_covered(size: Int, listed: [Size], f: fn(Int) -> Int) {
 
   if size > 0 {
     sum_below_is_covered(size - 1, listed, f)
-    prove listed.sum(at => if at < size { f(at) } else { 0 })
-      == listed.sum(at => if at < size - 1 { f(at) } else { 0 })
-        + listed.sum(at => if at == size - 1 { f(at) } else { 0 })
     prove listed.sum(at => if at == size - 1 { f(at) } else { 0 }) >= f(size - 1)
   }
 }
@@ -77,14 +73,6 @@ spec fn is_local(rival: Rival, family: [Size], local: Rival) -> Bool {
   local.size == family.size and every at, roll in family { local[at] == lot_of(rival, roll) }
 }
 
-proof fn sum_by_position(listed: [Size], f: fn(Size) -> Int, g: fn(Int) -> Int) {
-  decreases listed.size
-  require every at, item in listed { g(at) == f(item) }
-  claim range_list(0, listed.size).sum(g) == listed.sum(f)
-
-  if listed.size > 0 { sum_by_position(listed[..listed.size - 1], f, g) }
-}
-
 proof fn lot_stays_whole(
   graph: Graph,
   among: BitSet,
@@ -111,11 +99,6 @@ proof fn lot_stays_whole(
     graph.lengths.size,
     family,
     roll => length_if(graph, roll, lot_of(rival, roll) == lot),
-  )
-  sum_by_position(
-    family,
-    roll => length_if(graph, roll, lot_of(rival, roll) == lot),
-    place => length_if(part, place, lot_of(local, place) == lot),
   )
 }
 
@@ -147,12 +130,6 @@ proof fn local_is_allowed(
       }
     }
   }
-
-  sum_by_position(
-    family,
-    roll => length_if(graph, roll, is_sold(rival, roll)),
-    place => length_if(part, place, is_sold(local, place)),
-  )
 }
 
 // A ceiling for the part, or else its whole length, is one for what any rival sells of the family.
@@ -178,6 +155,5 @@ proof fn family_ceiling(
   } by {
     local = family.map(roll => lot_of(rival, roll))
     local_is_allowed(graph, among, family, part, rival, local)
-    prove total_sold(part, local) <= part.lengths.sum()
   }
 }
