@@ -16,7 +16,8 @@
 4. A roll is held back, with the reason, exactly when its own swatches disagree too much.
 5. The worst match shown for a lot is really its worst.
 6. No cube root from C is used unless cubing it gives the number back.
-7. The report says that no grouping sells more only when that's so.
+7. The report says that no grouping sells more only when that's so, and the ceiling that it gives
+   otherwise is never too low.
 
 ## Other rules
 - Differences are rounded up to hundredths. One that equals the tolerance is within it, and a lot
@@ -25,7 +26,8 @@
 - Lengths and tolerances have at most two decimal places. More are refused, and not rounded.
 - X, Y and Z are each from 0 to 1000. If no swatch has Y above 1.1, the run is sorted with a warning,
   since the file may have white at 1.
-- Columns may be in any order and either case, and others are ignored, as are empty rows.
+- Columns may be in any order and either case, and others are ignored, as are empty rows. A file
+  that has one of the five columns twice, even as X and x, is refused.
 - A roll's rows needn't be together. Its first gives its length, and later ones repeat that or leave
   it blank. Two lengths for one roll are refused, and so are two names that differ only in case.
 - Any mistake in the file stops the whole run, and so does a file with no rolls.

@@ -73,21 +73,37 @@ A run of 200 rolls with three swatches each takes under a second. One of 2,000 t
 seconds, and one of 5,000 about a minute.
 
 ## What's proved, checked and tested
-**Proved** of the sorting, for any rolls and whatever the search proposes:
+The proofs are about runs that finish. They start from the rolls that were read, take the color
+differences as given, and stop at the figures that the report is written from.
+
+**Proved,** for any rolls and whatever the annealing finds:
 - Every roll is in exactly one place (a lot, the leftovers or on hold), and the yardage adds up.
 - A roll is held back exactly when two of its swatches differ by more than the swatch tolerance, and
   its reason names two that do.
 - A lot's worst match is between two of its rolls, and no two match worse.
+- The ceiling is never too low: no grouping that meets the terms sells more than the lots do plus
+  that figure. This covers setting rolls aside, splitting them into families and solving the small
+  ones, and relies on the last check below. The words "No grouping sells more" are chosen exactly
+  when the figure is 0.
+- Converting the readings keeps each roll's name, length and number of swatches.
 
 **Checked on every run,** with a proof that the check can't be skipped. If one fails, there's no
 report.
 - Any two rolls in a lot are within tolerance, swatch against swatch, and no lot is too short.
-- Each cube root from C, when cubed, gives its number back to one part in 10^14.
+- Each cube root from C, when cubed, gives its number back to one part in 10^14, or for a number
+  that's all but 0, to within 10^-307. That the check is this tight is only tested.
+- The lots sell as much as the search counted when it worked out the ceiling.
 
 **Only tested:**
+- That the search's lots pass those checks, how much annealing sells, that the ceiling is no higher
+  than it needs to be, and that fewer lots are preferred. Small runs are compared with trying every
+  grouping.
 - The CIELAB and CIEDE2000 formulas, against published values, and that a difference is the same in
-  both directions. The rules above take these differences as given.
-- How much the search sells, and the report's last line. On small runs, both are compared with
-  trying every grouping.
+  both directions.
+- Each light's white, against its X and Z and against its chromaticity. All the published figures in
+  the tests were written from memory, and haven't been compared with a copy of the standards.
 - Reading the options and the CSV, and printing the report. test/audit.py works out the colors again
   in Python, and audits the built program's reports on the samples and on 1,000 rolls.
+
+The claims are in src/, beside the code that they're about, and the longer arguments for the ceiling
+are in src/rivals.stet and src/proofs/.
