@@ -56,6 +56,11 @@ test "a no-break space after a name doesn't make another roll" {
   expect parse(header + "A\u{a0},50,1,2,3\nA,50,4,5,6") == parse(header + "A,50,1,2,3\nA,50,4,5,6")
 }
 
+test "nor does a character that can't be seen" {
+  expect parse(header + "N 1,60,1,2,3\n{each("N 1\u{200b}", "\u{feff}N 1", "N\u{a0}1")},60,4,5,6")
+    == parse(header + "N 1,60,1,2,3\nN 1,60,4,5,6")
+}
+
 test "a row is only ignored if all of it is empty" {
   expect problem_with("note,{header}torn,,,,,") == "roll: can't be blank, on line 2"
   expect parse("note,{header},A,50,1,2,3") == parse(header + "A,50,1,2,3")
