@@ -61,6 +61,56 @@ test "nor does a character that can't be seen" {
     == parse(header + "N 1,60,1,2,3\nN 1,60,4,5,6")
 }
 
+fn chars_that_are(property: Str) -> List<Char> {
+  ranges = unicode.property_ranges(property) else panic("Unicode has this property")
+  var chars = List<Char>()
+  for at in 0..ranges.size by 2 {
+    for code in ranges[at]..=ranges[at + 1] {
+      chars.push(Char.of(u32(code)) else panic("it's a character"))
+    }
+  }
+
+  chars
+}
+
+// Other ways to type "Écru 1" that a person would take for the same roll.
+fn retypings() -> List<Text> {
+  var names: List<Text> = ["éCRU 1", "E\u{301}cru 1", "Écru １", "Éｃｒｕ 1"]
+  for space in chars_that_are("White_Space") {
+    names.extend(["{space}Écru 1", "Écru{space}1", "Écru {space}1", "Écru 1{space}"])
+  }
+
+  for unseen in chars_that_are("Default_Ignorable_Code_Point") {
+    names.extend(["{unseen} Écru 1", "E{unseen}\u{301}cru 1", "Écru {unseen} 1", "Écru 1{unseen}"])
+  }
+
+  names
+}
+
+fn two_rows(first: Str, second: Str) -> Text {
+  header + "\"{first}\",60,1,2,3\n\"{second}\",60,4,5,6"
+}
+
+test "however a name is retyped, its roll is never counted twice" {
+  for name in retypings() {
+    for text in [two_rows("Écru 1", name), two_rows(name, "Écru 1")] {
+      rolls = parse(text) catch _ { continue }
+      expect rolls.size == 1 and rolls[0].readings.size == 2
+    }
+  }
+}
+
+test "names that read differently are different rolls" {
+  name = each("Ecru 1", "Écru1", "Écru-1", "Écru 01", "Écru 11", "Éc ru 1", "生成 1")
+  expect parse(two_rows("Écru 1", name)).map(roll => roll.name) == ["Écru 1", name]
+}
+
+test "a name needs something that can be seen" {
+  for char in chars_that_are("White_Space") + chars_that_are("Default_Ignorable_Code_Point") {
+    expect problem_with(two_rows("A", "{char}")) == "roll: can't be blank, on line 3"
+  }
+}
+
 test "a row is only ignored if all of it is empty" {
   expect problem_with("note,{header}torn,,,,,") == "roll: can't be blank, on line 2"
   expect parse("note,{header},A,50,1,2,3") == parse(header + "A,50,1,2,3")
