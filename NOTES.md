@@ -29,7 +29,10 @@
 - Columns may be in any order and either case, and others are ignored, as are empty rows. A file
   that has one of the five columns twice, even as X and x, is refused.
 - A roll's rows needn't be together. Its first gives its length, and later ones repeat that or leave
-  it blank. Two lengths for one roll are refused, and so are two names that differ only in case.
+  it blank. Two lengths for one roll are refused.
+- Names that differ only in ways that can't be seen, such as by a zero-width or no-break space, are
+  one roll, which is shown as its first row has it. Two that differ only in case, in the number of
+  spaces between words, or in a letter's form, such as full width, are refused.
 - Any mistake in the file stops the whole run, and so does a file with no rolls.
 - A roll with one swatch is never held back. A roll's swatches are numbered from 1, in file order.
 - Among groupings that sell the same, fewer lots are preferred, though in a family of more than 16

@@ -10,8 +10,28 @@ pub data MeasuredRoll { name: Text, yards: Length, readings: List<Xyz> }
 pub data BadInput { message: Text }
 
 type Name = Text
-  where not unicode.trim(it).is_empty(), "can't be blank",
+  where not as_seen(it).is_empty(), "can't be blank",
     not it.chars.any(char => char.is_unsafe_to_print()), "can't have control characters"
+
+// A name as it looks on a screen. Pasting can leave characters in one that nobody can see.
+fn as_seen(name: Str) -> Text {
+  var seen = ""
+  for char in name.chars {
+    if char.is_space() {
+      seen.push(' ')
+    } else if not unicode.is_default_ignorable(char) {
+      seen.push_char(char)
+    }
+  }
+
+  unicode.nfc(seen.trim())
+}
+
+// Names with one key might be meant for one roll. They can differ in case, in how many spaces are
+// between words, or in the form of a letter, as a full-width one does.
+fn key_of(name: Str) -> Text {
+  unicode.name_key(unicode.words(unicode.nfkc(as_seen(name))).join(" "))
+}
 
 data Row { roll: Name, yards: Length?, x: Tristimulus, y: Tristimulus, z: Tristimulus }
 Row is csv.Csv
@@ -26,11 +46,11 @@ fn bad_line(line: Int, problem: Str) -> BadInput {
 // Rows that might be about two rolls are refused, since a guess would lose or invent yardage.
 fn Tally.add(edit self, row: Row, line: Int) {
   name = unicode.trim(row.roll)
-  key = unicode.name_key(name)
+  key = key_of(name)
   reading = Xyz { x: row.x, y: row.y, z: row.z }
 
   if edit @rolls.get(key) is some(roll) {
-    if roll.name != name {
+    if as_seen(roll.name) != as_seen(name) {
       fail bad_line(line, "roll {roll.name} is also spelled {name}")
     }
 

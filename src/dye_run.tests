@@ -50,6 +50,8 @@ test "rows that might be about two rolls are refused" {
   expect problem_with(header + "A,50,1,2,3\na,50,1,2,3") == "roll A is also spelled a, on line 3"
   expect problem_with(header + "Écru,50,1,2,3\nécru,50,1,2,3")
     == "roll Écru is also spelled écru, on line 3"
+  name = each("A  1", "A １")
+  expect problem_with(two_rows("A 1", name)) == "roll A 1 is also spelled {name}, on line 3"
 }
 
 test "a no-break space after a name doesn't make another roll" {
@@ -59,6 +61,10 @@ test "a no-break space after a name doesn't make another roll" {
 test "nor does a character that can't be seen" {
   expect parse(header + "N 1,60,1,2,3\n{each("N 1\u{200b}", "\u{feff}N 1", "N\u{a0}1")},60,4,5,6")
     == parse(header + "N 1,60,1,2,3\nN 1,60,4,5,6")
+}
+
+test "nor does an accent that's typed by itself" {
+  expect parse(two_rows("É", "E\u{301}")) == parse(two_rows("É", "É"))
 }
 
 fn chars_that_are(property: Str) -> List<Char> {
