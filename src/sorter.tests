@@ -34,6 +34,14 @@ test "a family of 16 rolls is solved exactly" {
   expect total_yards(sorted.plan.leftovers) == 40 and sorted.shortfall == 0
 }
 
+test "a long lot is split if that sells a roll that would be left over" {
+  // The light roll and the dark one each match all the rest, so each can have 15 of them.
+  rolls = List.filled_by(30, at => gray("R{at}", 100, [50.0]))
+    + [gray("light", 100, [50.7]), gray("dark", 100, [49.3])]
+  plan = sort_rolls(rolls, Terms { ..terms, min_lot: 1_600 }).plan
+  expect plan.lots.map(lot => lot.rolls.size) == [16, 16]
+}
+
 fn all_within(first: Roll, second: Roll, limit: DeltaE) -> Bool {
   first.swatches.all(mine => second.swatches.all(theirs => difference(mine, theirs) <= limit))
 }
