@@ -1,4 +1,6 @@
-import ./graphs { best_of_all, every_lot, every_roll, random_graph, scattered_graph, sold_by }
+import ./graphs {
+  best_of_all, every_lot, every_roll, off_shade_graph, random_graph, scattered_graph, sold_by,
+}
 
 test "small runs get the best grouping there is" (seed: u32, size: u8, percent: u8, min_lot: u8) {
   graph = random_graph(seed, size % 8, 10 + percent % 91, min_lot % 25)
@@ -63,6 +65,11 @@ test "many rolls that all match make one lot" {
   graph = Graph(List.filled(60, 50), each(0, 50, 200, 3_000), (_, _) => true)
   expect find_lots(graph, every_roll(graph))
     == Found { lots: [every_roll(graph).list()], shortfall: 0 }
+}
+
+test "a run that can all be sold is, however many rolls a lot takes" {
+  graph = off_shade_graph(each(0..3), each(2, 3, 4), each(8, 20, 35, 55))
+  expect sold_by(graph, find_lots(graph, every_roll(graph)).lots) == graph.lengths.sum()
 }
 
 test "polishing makes a lot of leftovers that add up to one" {

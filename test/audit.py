@@ -112,3 +112,4 @@ audit(SAMPLES / "khaki-drift.csv", "0.8", 350, sells_at_least=1874.5, ceiling=18
 audit(SAMPLES / "red-three-vats.csv", "1", 500, sells_at_least=4200, ceiling=4246)
 write_large_run("large.csv", 1000)
 audit("large.csv", "1", 800, sells_at_least=79_000, ceiling=79_519)
+audit("large.csv", "1", 8000, sells_at_least=34_000, ceiling=55_794)
