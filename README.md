@@ -66,8 +66,10 @@ the other.
 
 Rolls that can't be in any lot are set aside, and the rest are split into families that have no
 matches between them. A family of up to 16 rolls is solved exactly, and a larger one by simulated
-annealing, which can miss the best grouping. The report's last line says either that no grouping
-sells more, or the most that one could add. That figure is a ceiling, and is often far too hopeful.
+annealing, which then tries to make more lots from the leftovers and from rolls that the other lots
+can spare. That can miss the best grouping, mostly when a lot takes dozens of rolls. The report's
+last line says either that no grouping sells more, or the most that one could add. That figure is a
+ceiling, and is often far too hopeful.
 
 A run of 200 rolls with three swatches each takes under a second. One of 2,000 takes 5 to 25
 seconds, and one of 5,000 about a minute.

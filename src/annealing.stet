@@ -3,6 +3,7 @@
 // Every roll is always in a group whose rolls all match, though the group may be too short to sell.
 // A step moves a roll into the group of one of its matches, and pushes out any rolls that it
 // clashes with. A step for the worse is sometimes kept, and less often as the search cools.
+// Once it's cold, it tries to start more lots, with rolls that the others can spare.
 import random
 import ./matches { Graph, Group }
 
@@ -14,6 +15,7 @@ const last_temperature = 0.06
 const max_clashes = 2
 const homes_to_try = 3
 const short_group_discount = 0.8
+const refill_speedup = 8  // the annealing that follows new lots takes this many times fewer steps
 
 data Move { roll: Size, from: Size }
 
@@ -96,7 +98,11 @@ fn Grouping.new_home(edit self, roll: Size, vacated: Size) -> Size {
     if group != @group_of[roll] and @graph.fits(roll, @groups[group]) { return group }
   }
 
-  @empty_groups.last() else panic("the roll shares its group, so some other group is empty")
+  @empty_group()
+}
+
+fn Grouping.empty_group(self) -> Size {
+  @empty_groups.last() else panic("a roll shares its group, so some other group is empty")
 }
 
 fn Grouping.step(edit self, temperature: F64) {
@@ -121,29 +127,85 @@ fn Grouping.step(edit self, temperature: F64) {
   while @moves.pop() is some(move) { @put(move.roll, move.from) }
 }
 
-// Returns the best lots that it came across. The same graph always gives the same lots.
-pub fn good_lots(graph: Graph, steps_per_roll: Size = usual_steps_per_roll) -> List<Group> {
-  total = graph.lengths.sum()
-  steps = steps_per_roll * graph.size()
-  cooling = (last_temperature / first_temperature).pow(1.0 / F64(steps))
+fn Grouping.is_sold(self, roll: Size) -> Bool { @lengths[@group_of[roll]] >= @graph.min_lot }
 
-  var most_sold = -1, best_group_of = List<Size>()
-  for round in 0..rounds {
-    var grouping = Grouping(graph, round)
-    var temperature = first_temperature * F64(total) / F64(graph.size())
-    for _ in 0..steps {
-      grouping.step(temperature)
-      temperature *= cooling
-      if grouping.sold > most_sold {
-        most_sold = grouping.sold
-        best_group_of = grouping.group_of
-      }
+// Returns rolls that make a lot with an unsold one, if it finds enough. Each is unsold too, or
+// comes from a lot that's long enough without it.
+fn Grouping.partners_for(self, unsold: Size) -> Group? {
+  matches = @graph.matches[unsold]
 
-      if most_sold == total { return lots_from(graph, best_group_of) }
-    }
+  // The rolls that match most of the others come first, since they rule the fewest out.
+  var candidates = copy @match_lists[unsold]
+  candidates.sort_by_int(roll => -@graph.matches[roll].count_shared(matches))
+
+  var partners = Group(), fitting = copy matches, lengths_left = copy @lengths
+  var needed = @graph.min_lot - @graph.lengths[unsold]
+  for roll in candidates {
+    (group, length) = (@group_of[roll], @graph.lengths[roll])
+    if not fitting.has(roll) { continue }
+    if @is_sold(roll) and lengths_left[group] - length < @graph.min_lot { continue }
+
+    partners.push(roll)
+    fitting.retain_all(@graph.matches[roll])
+    lengths_left[group] -= length
+    needed -= length
+    if needed <= 0 { return partners }
   }
 
-  lots_from(graph, best_group_of)
+  none
+}
+
+// Starts whole lots around unsold rolls, and returns whether it could. Steps seldom do that if a
+// lot takes many rolls, since each one that's borrowed is a loss until most of them have moved.
+fn Grouping.start_lots(edit self) -> Bool {
+  sold_before = @sold
+  for roll in 0..@graph.size() {
+    if @is_sold(roll) { continue }
+    partners = @partners_for(roll) else continue
+    if @groups[@group_of[roll]].size > 1 { @put(roll, @empty_group()) }
+    for partner in partners { @put(partner, @group_of[roll]) }
+  }
+
+  @sold > sold_before
+}
+
+// The grouping that has sold the most so far.
+data Best { sold: Int = -1, group_of: List<Size> = [] }
+
+fn Best.consider(edit self, grouping: Grouping) {
+  if grouping.sold > @sold {
+    self = Best { sold: grouping.sold, group_of: grouping.group_of }
+  }
+}
+
+// Takes steps from the first temperature down to the last, or until everything is sold.
+fn Grouping.anneal(edit self, steps: Int, edit best: Best) {
+  total = @graph.lengths.sum()
+  cooling = (last_temperature / first_temperature).pow(1.0 / F64(steps))
+  var temperature = first_temperature * F64(total) / F64(@graph.size())
+  best.consider(self)
+  for _ in 0..steps {
+    if best.sold == total { return }
+    @step(temperature)
+    temperature *= cooling
+    best.consider(self)
+  }
+}
+
+// Returns the best lots that it came across. The same graph always gives the same lots.
+pub fn good_lots(graph: Graph, steps_per_roll: Size = usual_steps_per_roll) -> List<Group> {
+  steps = steps_per_roll * graph.size()
+  var best = Best {}
+  for round in 0..rounds {
+    var grouping = Grouping(graph, round)
+    grouping.anneal(steps, edit best)
+    if best.sold == graph.lengths.sum() { break }
+
+    // A new lot is only just long enough, so other unsold rolls may fit it.
+    if grouping.start_lots() { grouping.anneal(steps / refill_speedup, edit best) }
+  }
+
+  lots_from(graph, best.group_of)
 }
 
 fn lots_from(graph: Graph, group_of: [Size]) -> List<Group> {
