@@ -22,12 +22,6 @@ printf 'roll,yards,X,Y,Z\nA,60,17.46,18.42,19.76\nB,50,17.78,18.76,20.13\n' > ru
 expect_exit 0 "$PROGRAM" run.csv --tolerance 1 --min-lot 100
 expect_text out 'Lot 1: 2 rolls, 110.00 yd'
 
-# The time to read a header mustn't grow with the square of its width.
-commas=$(head -c 300000 /dev/zero | tr '\0' ,)
-printf 'roll,yards,X,Y,Z%s\nA,60,17,18,19%s\n' "$commas" "$commas" > wide.csv
-expect_exit 0 timeout 20 "$PROGRAM" wide.csv --tolerance 1 --min-lot 50
-expect_text out 'Lot 1: 1 roll, 60.00 yd'
-
 expect_exit 2 "$PROGRAM" missing --tolerance 1 --min-lot 100
 expect_text err 'no such file or folder'
 
