@@ -72,9 +72,13 @@ fn Tally.add(edit self, row: Row, line: Int) {
 // A name may be repeated if its column is ignored. The reader allows that only of a blank name.
 fn column_names(header: [Text]) -> List<Text> {
   names = header.map(name => name.trim().lower_ascii())
+  var seen = Set<Text>(), repeated = Set<Text>()
+  for name in names {
+    if not seen.add(name) { repeated.add(name) }
+  }
+
   names.map(name => {
-    is_repeated = names.count(other => other == name) > 1
-    if is_repeated and not csv.column_names<Row>().has(name) { "" } else { name }
+    if repeated.has(name) and not csv.column_names<Row>().has(name) { "" } else { name }
   })
 }
 
