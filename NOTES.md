@@ -3,11 +3,20 @@
 ## Open questions
 - **When are two rolls within tolerance?** A roll has several swatches. We take the worst pair, one
   swatch from each roll, since any part of one may be sewn to any part of the other. Comparing each
-  roll's own average would sell more, and would let some visible seams through.
+  roll's own average would sell more (6% more of red-three-vats.csv, and no more of the other two
+  samples), and would let some visible seams through.
 - **What is the smallest acceptable lot measured in?** We take it to be yards, and not a count of
   rolls. So one long roll can be a lot by itself.
 - **How much is "too much" within one roll?** We use the buyer's tolerance, unless the dyer gives a
   tighter one.
+- **Should one roll that reads nearly black get a warning?** We only warn if every swatch does. So
+  two failed readings of 0, 0, 0 can be sold as a lot with no warning, and so can rolls that were
+  measured with white at 1 among others at 100. A warning for each would also name real deep blacks.
+- **Should a line break in a cell be refused?** We allow it, as CSV does, for notes. But a lone `"`
+  that's typed as a ditto mark in two rows' notes makes one cell of all that's between them, and the
+  rows after the first of the two, down to the second, are lost with no warning.
+- **Are names that look alike in different alphabets one roll?** We take a Latin A and a Cyrillic А
+  for two, as we do O and 0. If a roll's rows mix them and each gives the length, it counts twice.
 
 ## Rules that must always hold
 1. Any two rolls in a lot match within the buyer's tolerance, swatch against swatch.

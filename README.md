@@ -57,7 +57,9 @@ The input is CSV with a row for each swatch, or `-` for standard input. White ha
 | `--illuminant` | The light and observer of the readings: `d65-10` unless you choose another from `--help` |
 
 It exits with 1 for a mistake in the input, 2 for a wrong option or a file that can't be read, 3 if
-the report couldn't be written, and 4 if the C library gave a wrong cube root.
+the report couldn't be written, and 4 if the C library gave a wrong cube root. It also exits with 2
+if tmp/main.foreign is missing, with 141 if a pipe's reader goes away, and with 101 if the C library
+crashes or the lots fail one of the checks below.
 
 ## How it sorts
 Readings are converted to CIELAB with glibc's `cbrt`, which runs in a sandbox with no access to your
@@ -99,13 +101,14 @@ report.
 **Only tested:**
 - That the search's lots pass those checks, how much annealing sells, that the ceiling is no higher
   than it needs to be, and that fewer lots are preferred. Small runs are compared with trying every
-  grouping.
+  grouping, and some larger ones are built so that all of them can be sold.
 - The CIELAB and CIEDE2000 formulas, against published values, and that a difference is the same in
   both directions.
 - Each light's white, against its X and Z and against its chromaticity. All the published figures in
   the tests were written from memory, and haven't been compared with a copy of the standards.
-- Reading the options and the CSV, and printing the report. test/audit.py works out the colors again
-  in Python, and audits the built program's reports on the samples and on 1,000 rolls.
+- Reading the options and the CSV, which includes deciding which rows are one roll, and printing the
+  report. test/audit.py works out the colors again in Python, and audits the built program's reports
+  on the samples and on 1,000 rolls.
 
 The claims are in src/, beside the code that they're about, and the longer arguments for the ceiling
 are in src/rivals.stet and src/proofs/.
