@@ -105,6 +105,61 @@ test "input that's wrong or missing is refused" with scenarios {
   })
 }
 
+test "ditto marks are refused, and don't swallow the rows between them" with scenarios {
+  input = """
+    roll,yards,X,Y,Z,note
+    N1,75,4.099,4.106,8.959,vat 2
+    N2,80,4.102,4.108,8.951,"
+    N3,90,4.100,4.107,8.955,"
+    N4,60,4.101,4.107,8.953,vat 3
+
+    """
+  with_tool(() => {
+    expect run_command("- -t 1 -m 100", input)
+      == refusal(1, `a cell has a line break or isn't closed, on line 3 (a lone " can cause this)`)
+  })
+}
+
+test "a note of two lines is refused too" with scenarios {
+  input = "note,roll,yards,X,Y,Z\r\n,N1,75,4.099,4.106,8.959\r\n,,,,,\r\n"
+    + "\"torn,\r\nmended\",N2,80,4.102,4.108,8.951\r\n"
+  with_tool(() => {
+    expect run_command("- -t 1 -m 100", input)
+      == refusal(1, `a cell has a line break or isn't closed, on line 4 (a lone " can cause this)`)
+  })
+}
+
+test "a quoted cell on one line may have commas and doubled quotes" with scenarios {
+  input = "roll,yards,X,Y,Z,note\n"
+    + `N1,75,4.099,4.106,8.959,"60"" wide, vat 2"`
+    + "\n"
+    + `N2,80,4.102,4.108,8.951,""""`
+    + "\n"
+    + `N3,90,4.100,4.107,8.955,""""`
+    + "\n"
+    + "N4,60,4.101,4.107,8.953,vat 3\n"
+  expected = """
+    Tolerance: 1.00 between rolls, 1.00 within a roll (CIEDE2000, D65/10°)
+    Smallest lot: 100.00 yd
+
+    Lot 1: 4 rolls, 305.00 yd, worst match 0.04 between N1 and N2
+      N1  75.00 yd  L*  24.02  a*   2.99  b* -18.42
+      N2  80.00 yd  L*  24.03  a*   3.01  b* -18.38
+      N3  90.00 yd  L*  24.02  a*   2.99  b* -18.40
+      N4  60.00 yd  L*  24.02  a*   3.01  b* -18.39
+
+    Sellable   305.00 yd  in 4 rolls
+    Left over    0.00 yd  in 0 rolls
+    Held back    0.00 yd  in 0 rolls
+    Total      305.00 yd  in 4 rolls
+    No grouping sells more.
+
+    """
+  with_tool(() => {
+    expect run_command("- -t 1 -m 100", input) == CommandResult { stdout: expected }
+  })
+}
+
 test "readings that seem to have white at 1 get a warning" with scenarios {
   with_tool(() => {
     outcome = run_command("- -t 1 -m 50", input: "roll,yards,X,Y,Z\nA,60,0.86,0.91,0.98")
