@@ -42,6 +42,70 @@ test "a line break in a cell counts as a line" {
     == "the first row of roll B needs its yards, on line 5"
 }
 
+// What might be typed in a column of notes, whether or not it's good CSV.
+const notes: List<Text> = [
+  "",
+  "x",
+  `"`,
+  `""`,
+  `"""`,
+  `""""`,
+  `"x`,
+  `x"`,
+  `"x"`,
+  `","`,
+  `",`,
+  `,"`,
+  ` "`,
+]
+
+test "every line is a swatch of its roll, or else the file is refused" {
+  is_note_first = each(false, true)
+  ending = each("\n", "\r\n", "\r")
+  for top in notes {
+    for middle in notes {
+      for bottom in notes {
+        lines = [("roll,yards,X,Y,Z", top), ("A,50,1,2,3", middle), ("B,60,4,5,6", bottom)].map(
+          ((cells, note)) => if is_note_first { "{note},{cells}" } else { "{cells},{note}" }
+        )
+        last = if is_note_first { ",A,,7,8,9" } else { "A,,7,8,9," }
+        rolls = parse(lines.join(ending) + "\n" + last) catch _ { continue }
+        expect rolls == parse(header + "A,50,1,2,3\nB,60,4,5,6\nA,,7,8,9")
+      }
+    }
+  }
+}
+
+fn line_break_on(line: Int) -> Text {
+  "a cell has a line break or isn't closed, on line {line} (a lone \" can cause this)"
+}
+
+// The header, a swatch, an empty row and another swatch, with one cell retyped.
+fn with_cell(row: Size, column: Size, retype: fn(Str) -> Text) -> Text {
+  var rows = ["roll,yards,X,Y,Z,note", "A,50,1,2,3,torn", ",,,,,", "B,60,4,5,6,"].map(
+    line => line.split(',').map(cell => "{cell}")
+  )
+  rows[row][column] = retype(rows[row][column])
+  rows.map(cells => cells.join(",") + "\n").join("")
+}
+
+test "a line break in any cell is refused, on the line where that cell starts" {
+  (row, column, gap) = (each(0..4), each(0..6), each("\n", "\r\n", "\r", "\n\n"))
+  expect problem_with(with_cell(row, column, cell => "\"{cell}{gap}\"")) == line_break_on(row + 1)
+  expect problem_with(with_cell(row, column, cell => "\"{gap}{cell}\"")) == line_break_on(row + 1)
+}
+
+test "so is a lone quote, whether or not a later quote closes it" {
+  (row, column) = (each(0..4), each(0..6))
+  later = each("", `C,70,7,8,9,"`, `C,70,7,8,9,"wet"`, "C,70,7,8,9,\"\nD,80,7,8,9,\"\n")
+  expect problem_with(with_cell(row, column, _ => `"`) + later) == line_break_on(row + 1)
+}
+
+test "any cell may be quoted on one line" {
+  expect parse(with_cell(each(0..4), each(0..6), cell => "\"{cell}\""))
+    == parse(header + "A,50,1,2,3\nB,60,4,5,6")
+}
+
 test "rows that might be about two rolls are refused" {
   expect problem_with(header + "A,50,1,2,3\nA,60,1,2,3")
     == "roll A changes from 50.00 to 60.00 yards, on line 3"
