@@ -12,9 +12,6 @@
 - **Should one roll that reads nearly black get a warning?** We only warn if every swatch does. So
   two failed readings of 0, 0, 0 can be sold as a lot with no warning, and so can rolls that were
   measured with white at 1 among others at 100. A warning for each would also name real deep blacks.
-- **Should a line break in a cell be refused?** We allow it, as CSV does, for notes. But a lone `"`
-  that's typed as a ditto mark in two rows' notes makes one cell of all that's between them, and the
-  rows after the first of the two, down to the second, are lost with no warning.
 - **Are names that look alike in different alphabets one roll?** We take a Latin A and a Cyrillic А
   for two, as we do O and 0. If a roll's rows mix them and each gives the length, it counts twice.
 
@@ -27,6 +24,8 @@
 6. No cube root from C is used unless cubing it gives the number back.
 7. The report says that no grouping sells more only when that's so, and the ceiling that it gives
    otherwise is never too low.
+8. Every line of the file that isn't the header or empty is a swatch of a roll in the report, or else
+   the file is refused.
 
 ## Other rules
 - Differences are rounded up to hundredths. One that equals the tolerance is within it, and a lot
@@ -37,6 +36,8 @@
   since the file may have white at 1.
 - Columns may be in any order and either case, and others are ignored, as are empty rows. A file
   that has one of the five columns twice, even as X and x, is refused.
+- A line ends with LF or CR LF. A CR by itself is refused wherever it is, even inside quotes. Other
+  characters, such as Unicode's line separator, don't count as line breaks.
 - A roll's rows needn't be together. Its first gives its length, and later ones repeat that or leave
   it blank. Two lengths for one roll are refused.
 - Names that differ only in ways that can't be seen, such as by a zero-width or no-break space, are

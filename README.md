@@ -49,6 +49,10 @@ The input is CSV with a row for each swatch, or `-` for standard input. White ha
     N01,75,4.099,4.106,8.959
     N01,75,4.102,4.108,8.951
 
+A row is one line. A line break inside any cell is refused, even in the header or a column of notes,
+and the message gives the line where that cell starts. A lone `"`, such as a ditto mark, can cause
+this. A quoted cell may have commas and doubled quotes, so a ditto mark can be written as `""""`.
+
 | Option | Meaning |
 |-|-|
 | `-t`, `--tolerance` | The most that two rolls in a lot may differ, by CIEDE2000 |
@@ -106,9 +110,9 @@ report.
   both directions.
 - Each light's white, against its X and Z and against its chromaticity. All the published figures in
   the tests were written from memory, and haven't been compared with a copy of the standards.
-- Reading the options and the CSV, which includes deciding which rows are one roll, and printing the
-  report. test/audit.py works out the colors again in Python, and audits the built program's reports
-  on the samples and on 1,000 rolls.
+- Reading the options and the CSV, which includes that no line is lost and deciding which rows are
+  one roll, and printing the report. test/audit.py works out the colors again in Python, and audits
+  the built program's reports on the samples and on 1,000 rolls.
 
 The claims are in src/, beside the code that they're about, and the longer arguments for the ceiling
 are in src/rivals.stet and src/proofs/.

@@ -82,16 +82,38 @@ fn column_names(header: [Text]) -> List<Text> {
   })
 }
 
-// Puts the header in the form that Row expects, and takes out the empty rows, which a spreadsheet
-// saves as lines of commas. Every other row stays on its line, for the sake of messages.
+// A row is one line. CSV lets a quoted cell run on, but then two ditto marks would make one cell of
+// all the rows between them.
+fn cells_of(row: Str, line: Size) -> List<Text> {
+  // This reader leaves a byte-order mark alone, as it should after the start of the file.
+  var reader = csv.reader_with_blank_lines(row, ',')
+  _ = reader.next() catch e {
+    if e.kind is :unclosed_quote { fail broken_cell(line) }
+    fail csv.ParseError { line, kind: e.kind }
+  }
+
+  if row.has('\r') { fail broken_cell(line) }  // The reader allows a CR by itself inside quotes.
+  reader.row
+}
+
+fn broken_cell(line: Int) -> BadInput {
+  BadInput {
+    message: "a cell has a line break or isn't closed, on line {line} (a lone \" can cause this)",
+  }
+}
+
+// Puts the header in the form that Row expects, and clears the empty rows, which a spreadsheet
+// saves as lines of commas. Every row stays on its line, for the sake of messages.
 fn tidied(text: Str) -> Text {
-  var reader = csv.reader(text, ','), tidy = "", line = 1
-  while reader.next() {
-    if reader.row.all(cell => cell.is_blank()) { continue }
-    cells = if tidy.is_empty() { column_names(reader.row) } else { copy reader.row }
-    tidy.add("\n".repeat(reader.line - line))
-    csv.add_exact_row(edit tidy, cells, ',', :lf)
-    line = reader.line + 1 + cells.sum(cell => cell.count("\n"))
+  var tidy = "", has_header = false
+  for index, row in text.lines() {
+    cells = cells_of(row, index + 1)
+    if cells.all(cell => cell.is_blank()) {
+      tidy.push('\n')
+    } else {
+      csv.add_exact_row(edit tidy, if has_header { cells } else { column_names(cells) }, ',', :lf)
+      has_header = true
+    }
   }
 
   tidy

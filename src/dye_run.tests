@@ -37,9 +37,9 @@ test "an empty row is ignored wherever it is, and still counts as a line" {
   expect problem_with(text + "A,60,1,2,3") == "roll A changes from 50.00 to 60.00 yards, on line 6"
 }
 
-test "a line break in a cell counts as a line" {
+test "a note of two lines is refused before the rows after it are read" {
   expect problem_with("roll,yards,X,Y,Z,note\nA,50,1,2,3,\"torn,\nmended\"\n,\nB,,1,2,3,")
-    == "the first row of roll B needs its yards, on line 5"
+    == line_break_on(2)
 }
 
 // What might be typed in a column of notes, whether or not it's good CSV.
@@ -99,6 +99,15 @@ test "so is a lone quote, whether or not a later quote closes it" {
   (row, column) = (each(0..4), each(0..6))
   later = each("", `C,70,7,8,9,"`, `C,70,7,8,9,"wet"`, "C,70,7,8,9,\"\nD,80,7,8,9,\"\n")
   expect problem_with(with_cell(row, column, _ => `"`) + later) == line_break_on(row + 1)
+}
+
+test "other mistakes in the CSV keep their own messages and lines" {
+  (row, message) = each(
+    (`A,50,1,2,3"`, "an unquoted cell contains a quote"),
+    (`"A"B,50,1,2,3`, "there's text after a cell's closing quote"),
+    ("A,50,1,2,3\rB,60,4,5,6", "a CR isn't followed by an LF"),
+  )
+  expect problem_with("{header}\n{row}\n").starts_with("{message}, on line 3")
 }
 
 test "any cell may be quoted on one line" {
@@ -177,7 +186,13 @@ test "names that read differently are different rolls" {
 
 test "a name needs something that can be seen" {
   for char in chars_that_are("White_Space") + chars_that_are("Default_Ignorable_Code_Point") {
-    expect problem_with(two_rows("A", "{char}")) == "roll: can't be blank, on line 3"
+    expected = if char is '\n' | '\r' {
+      line_break_on(3)
+    } else {
+      "roll: can't be blank, on line 3"
+    }
+
+    expect problem_with(two_rows("A", "{char}")) == expected
   }
 }
 
@@ -194,7 +209,8 @@ test "one swatch with Y above 1.1 shows that white is at 100" {
 
 test "a roll needs a name and a length" {
   expect problem_with(header + " ,50,1,2,3") == "roll: can't be blank, on line 2"
-  expect problem_with(header + "\"A\nB\",50,1,2,3")
+  expect problem_with(header + "\"A\nB\",50,1,2,3") == line_break_on(2)
+  expect problem_with(header + "A\u{1b}B,50,1,2,3")
     == "roll: can't have control characters, on line 2"
   expect problem_with(header + "A,,1,2,3") == "the first row of roll A needs its yards, on line 2"
   expect problem_with(header + "A,{each("0", "-5", "1.234", "long")},1,2,3")

@@ -19,13 +19,21 @@ FILES = {
     "named columns": with_columns([f"note {number}" for number in range(COUNT)]),
     "repeated columns": with_columns([f"note {number // 2}" for number in range(COUNT)]),
     "empty rows": ",,,,\n" * COUNT + f"{HEADER}\n" + "\n" * COUNT + ROW,
-    "lines in a cell": f'{HEADER},note\n{ROW},"' + "torn\n" * COUNT + '"',
+    "quotes in a cell": f'{HEADER},note\n{ROW},"' + '60"" wide, ' * COUNT + '"',
     "words in a name": f"{HEADER}\n" + "a " * COUNT + ROW,
     "accents in a name": f"{HEADER}\na" + "\u0301\u0323" * COUNT + ROW,
 }
 
-for kind, text in FILES.items():
+
+def sort(kind, text):
     print(kind, flush=True)
     command = [os.environ["PROGRAM"], "-", "-t", "1", "-m", "50"]
-    run = subprocess.run(command, input=text, capture_output=True, encoding="utf-8", timeout=20)
+    return subprocess.run(command, input=text, capture_output=True, encoding="utf-8", timeout=20)
+
+
+for kind, text in FILES.items():
+    run = sort(kind, text)
     assert run.returncode == 0 and "Lot 1: 1 roll, 60.00 yd" in run.stdout, run.stderr
+
+run = sort("lines in a cell", f'{HEADER},note\n{ROW},"' + "torn\n" * COUNT + '"')
+assert run.returncode == 1 and run.stdout == "" and "on line 2 " in run.stderr, run.stderr
