@@ -160,6 +160,50 @@ test "a quoted cell on one line may have commas and doubled quotes" with scenari
   })
 }
 
+test "failed readings are refused, and not sold as a lot" with scenarios {
+  input = """
+    roll,yards,X,Y,Z
+    N1,75,4.099,4.106,8.959
+    N2,80,0,0,0
+    N3,90,0,0,0
+    N4,60,4.101,4.107,8.953
+
+    """
+  with_tool(() => {
+    expect run_command("- -t 1 -m 100", input)
+      == refusal(1, "a swatch of roll N2 reads 0, 0, 0, which no cloth does, on line 3")
+  })
+}
+
+test "so is one among a roll's good readings" with scenarios {
+  input = "roll,yards,X,Y,Z\nN1,75,4.099,4.106,8.959\nN4,60,4.101,4.107,8.953\nN4,,0.000,0.0,0\n"
+  with_tool(() => {
+    expect run_command("- -t 1 -m 100", input)
+      == refusal(1, "a swatch of roll N4 reads 0, 0, 0, which no cloth does, on line 4")
+  })
+}
+
+test "a reading with one zero is taken" with scenarios {
+  expected = """
+    Tolerance: 1.00 between rolls, 1.00 within a roll (CIEDE2000, D65/10°)
+    Smallest lot: 100.00 yd
+
+    Lot 1: 1 roll, 120.00 yd
+      R1  120.00 yd  L*  38.20  a*  66.49  b*  65.86
+
+    Sellable   120.00 yd  in 1 roll
+    Left over    0.00 yd  in 0 rolls
+    Held back    0.00 yd  in 0 rolls
+    Total      120.00 yd  in 1 roll
+    No grouping sells more.
+
+    """
+  with_tool(() => {
+    expect run_command("- -t 1 -m 100", input: "roll,yards,X,Y,Z\nR1,120.00,20.5,10.2,0\n")
+      == CommandResult { stdout: expected }
+  })
+}
+
 test "readings that seem to have white at 1 get a warning" with scenarios {
   with_tool(() => {
     outcome = run_command("- -t 1 -m 50", input: "roll,yards,X,Y,Z\nA,60,0.86,0.91,0.98")
