@@ -5,7 +5,13 @@ import ./cielab { Illuminant, Tristimulus, Xyz }
 import ./rolls { Length, Roll, Yards }
 
 // A roll as it was measured, before its readings are converted.
-pub data MeasuredRoll { name: Text, yards: Length, readings: List<Xyz> }
+pub type MeasuredRoll {
+  pub readonly name: Text,
+  pub readonly yards: Length,
+  pub readonly readings: List<Xyz>,
+}
+  // Every swatch reflected some light, so no roll is sorted on a reading that failed.
+  claim every reading in @readings { reading.x > 0.0 or reading.y > 0.0 or reading.z > 0.0 }
 
 pub data BadInput { message: Text }
 

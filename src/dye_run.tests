@@ -222,6 +222,22 @@ test "a reading that no fabric could give is refused" {
   expect problem_with(header + "A,50,1,{reading},3").starts_with("y: ")
 }
 
+const zeros: List<Text> = ["0", "0.000", "-0", "+0", "-0.0", ".0", "0.", "00", "0e5", " 0 ", `"0"`]
+
+test "a swatch is refused if it's all zeros, however they're written, and taken if it isn't" {
+  (before, line) = each(("", 2), ("A,50,1,2,3\n", 3), ("B,60,1,2,3\n\n", 4))
+  expected = "a swatch of roll A reads 0, 0, 0, which no cloth does, on line {line}"
+  numbers = zeros + ["0.001", "1e-300"]
+  for x in numbers {
+    for y in numbers {
+      for z in numbers {
+        expect problem_with("{header}{before}A,50,{x},{y},{z}\nA,50,4,5,6")
+          == if zeros.has(x) and zeros.has(y) and zeros.has(z) { expected } else { "accepted" }
+      }
+    }
+  }
+}
+
 test "lengths that can't be added up are refused" {
   expect problem_with(header + "A,90000000000000000,1,2,3\nB,90000000000000000,1,2,3")
     == "there are too many yards to add up, on line 3"
