@@ -10,8 +10,8 @@
 - **How much is "too much" within one roll?** We use the buyer's tolerance, unless the dyer gives a
   tighter one.
 - **Should one roll that reads nearly black get a warning?** We only warn if every swatch does. So
-  two failed readings of 0, 0, 0 can be sold as a lot with no warning, and so can rolls that were
-  measured with white at 1 among others at 100. A warning for each would also name real deep blacks.
+  rolls that were measured with white at 1, among others at 100, can be sold as a lot with no
+  warning. A warning for each would also name real deep blacks.
 - **Are names that look alike in different alphabets one roll?** We take a Latin A and a Cyrillic А
   for two, as we do O and 0. If a roll's rows mix them and each gives the length, it counts twice.
 
@@ -26,6 +26,7 @@
    otherwise is never too low.
 8. Every line of the file that isn't the header or empty is a swatch of a roll in the report, or else
    the file is refused.
+9. No roll is sorted on a reading of 0, 0, 0.
 
 ## Other rules
 - Differences are rounded up to hundredths. One that equals the tolerance is within it, and a lot

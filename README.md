@@ -53,6 +53,9 @@ A row is one line. A line break inside any cell is refused, even in the header o
 and the message gives the line where that cell starts. A lone `"`, such as a ditto mark, can cause
 this. A quoted cell may have commas and doubled quotes, so a ditto mark can be written as `""""`.
 
+A swatch whose X, Y and Z are all zero is a failed reading, so the file is refused, even if that
+roll's other swatches are good. The message names the roll and the line. One or two zeros are taken.
+
 | Option | Meaning |
 |-|-|
 | `-t`, `--tolerance` | The most that two rolls in a lot may differ, by CIEDE2000 |
@@ -93,6 +96,8 @@ differences as given, and stop at the figures that the report is written from.
   that figure. This covers setting rolls aside, splitting them into families and solving the small
   ones, and relies on the last check below. The words "No grouping sells more" are chosen exactly
   when the figure is 0.
+- No roll that's read has a reading of 0, 0, 0. That the file is then refused, and that other
+  readings are taken, is only tested.
 - Converting the readings keeps each roll's name, length and number of swatches.
 
 **Checked on every run,** with a proof that the check can't be skipped. If one fails, there's no

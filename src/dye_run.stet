@@ -54,6 +54,9 @@ fn Tally.add(edit self, row: Row, line: Int) {
   name = unicode.trim(row.roll)
   key = key_of(name)
   reading = Xyz { x: row.x, y: row.y, z: row.z }
+  if reading.x == 0.0 and reading.y == 0.0 and reading.z == 0.0 {
+    fail bad_line(line, "a swatch of roll {name} reads 0, 0, 0, which no cloth does")
+  }
 
   if edit @rolls.get(key) is some(roll) {
     if as_seen(roll.name) != as_seen(name) {
