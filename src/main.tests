@@ -212,6 +212,76 @@ test "readings that seem to have white at 1 get a warning" with scenarios {
   })
 }
 
+fn warning_about(names: Str) -> Text {
+  "shadelots: warning: these rolls are nearly black: {names}. Is white Y = 100 in their rows?\n"
+}
+
+test "so do rolls with white at 1 among others at 100, which are still sorted" with scenarios {
+  input = """
+    roll,yards,X,Y,Z
+    N1,75.00,4.099,4.106,8.959
+    N2,80.00,0.041,0.041,0.0895
+    N3,90.00,0.048,0.048,0.101
+    N4,60.00,4.101,4.107,8.953
+
+    """
+  expected = """
+    Tolerance: 1.00 between rolls, 1.00 within a roll (CIEDE2000, D65/10°)
+    Smallest lot: 100.00 yd
+
+    Lot 1: 2 rolls, 170.00 yd, worst match 0.08 between N2 and N3
+      N2  80.00 yd  L*   0.37  a*   0.09  b*  -0.66
+      N3  90.00 yd  L*   0.43  a*   0.10  b*  -0.72
+
+    Lot 2: 2 rolls, 135.00 yd, worst match 0.03 between N1 and N4
+      N1  75.00 yd  L*  24.02  a*   2.99  b* -18.42
+      N4  60.00 yd  L*  24.02  a*   3.01  b* -18.39
+
+    Sellable   305.00 yd  in 4 rolls
+    Left over    0.00 yd  in 0 rolls
+    Held back    0.00 yd  in 0 rolls
+    Total      305.00 yd  in 4 rolls
+    No grouping sells more.
+
+    """
+  with_tool(() => {
+    expect run_command("- -t 1 -m 100", input)
+      == CommandResult { stdout: expected, stderr: warning_about("N2, N3") }
+  })
+}
+
+test "a real deep black is warned of too, unless a swatch has Y above 1.1" with scenarios {
+  input = """
+    roll,yards,X,Y,Z
+    B3,60.00,1.043,1.1,1.18
+    B2,70.00,1.04,1.097,1.177
+    B2,70.00,1.044,1.101,1.181
+    B1,80.00,1.03,1.086,1.166
+    B1,80.00,1.035,1.091,1.171
+
+    """
+  expected = """
+    Tolerance: 1.00 between rolls, 1.00 within a roll (CIEDE2000, D65/10°)
+    Smallest lot: 100.00 yd
+
+    Lot 1: 3 rolls, 210.00 yd, worst match 0.08 between B3 and B1
+      B3  60.00 yd  L*   9.80  a*   0.00  b*   0.00
+      B2  70.00 yd  L*   9.79  a*   0.00  b*   0.00
+      B1  80.00 yd  L*   9.71  a*   0.02  b*  -0.01
+
+    Sellable   210.00 yd  in 3 rolls
+    Left over    0.00 yd  in 0 rolls
+    Held back    0.00 yd  in 0 rolls
+    Total      210.00 yd  in 3 rolls
+    No grouping sells more.
+
+    """
+  with_tool(() => {
+    expect run_command("- -t 1 -m 100", input)
+      == CommandResult { stdout: expected, stderr: warning_about("B3, B1") }
+  })
+}
+
 test "a wrong cube root stops the run" with scenarios {
   with_tool(() => {
     Libm.cbrt.answer_next([0.0, 0.6, 0.0])
