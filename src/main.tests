@@ -282,6 +282,43 @@ test "a real deep black is warned of too, unless a swatch has Y above 1.1" with 
   })
 }
 
+// A roll's two readings, and whether they make it nearly black.
+table Shade    | first: Str       | second: Str     | is_nearly_black: Bool {
+  white_at_one | "0.86,0.91,0.98" | "0.85,0.9,0.97" | true
+  at_the_limit | "9,1.1,9"        | "9,1.1,9"       | true
+  first_above  | "1,1.101,1"      | "1,1.1,1"       | false
+  second_above | "0.04,0.04,0.09" | "4.1,4.1,8.9"   | false
+}
+
+test "each nearly black roll is warned of, whatever the others are" with scenarios {
+  // The names are out of order, and a log would quote two of them.
+  rolls = [("Z9", each(Shade.all)), ("Écru 1", each(Shade.all)), ("A#2", each(Shade.all))]
+  var input = "roll,yards,X,Y,Z\n"
+  for (name, shade) in rolls { input.add("{name},60,{shade.first}\n") }
+  for (name, shade) in reverse rolls { input.add("{name},,{shade.second}\n") }
+
+  dark = rolls.filter(((_, shade)) => shade.is_nearly_black).map(((name, _)) => name)
+  expected = match dark.size {
+    0 => ""
+    3 => "shadelots: warning: every swatch is nearly black. Is white Y = 100 in this file?\n"
+    else => warning_about(dark.join(", "))
+  }
+
+  with_tool(() => {
+    outcome = run_command("- -t 1 -m 100", input)
+    expect outcome.stderr == expected
+    expect outcome.exit_code == 0 and outcome.stdout.contains("Total      180.00 yd  in 3 rolls")
+  })
+}
+
+test "the warning names them all, however long its line gets" with scenarios {
+  names = List.filled_by(12, number => "{"very ".repeat(200)}dark {number}")
+  input = grays + names.map(name => "\n{name},60,0.04,0.04,0.09").join("")
+  with_tool(() => {
+    expect run_command("- -t 1 -m 100", input).stderr == warning_about(names.join(", "))
+  })
+}
+
 test "a wrong cube root stops the run" with scenarios {
   with_tool(() => {
     Libm.cbrt.answer_next([0.0, 0.6, 0.0])
