@@ -9,9 +9,6 @@
   rolls. So one long roll can be a lot by itself.
 - **How much is "too much" within one roll?** We use the buyer's tolerance, unless the dyer gives a
   tighter one.
-- **Should one roll that reads nearly black get a warning?** We only warn if every swatch does. So
-  rolls that were measured with white at 1, among others at 100, can be sold as a lot with no
-  warning. A warning for each would also name real deep blacks.
 - **Are names that look alike in different alphabets one roll?** We take a Latin A and a Cyrillic А
   for two, as we do O and 0. If a roll's rows mix them and each gives the length, it counts twice.
 
@@ -33,8 +30,7 @@
   that's exactly the smallest size is acceptable.
 - CIEDE2000's three weights are all 1. A buyer's figure for 2:1:1 or for CMC isn't the same measure.
 - Lengths and tolerances have at most two decimal places. More are refused, and not rounded.
-- X, Y and Z are each from 0 to 1000. If no swatch has Y above 1.1, the run is sorted with a warning,
-  since the file may have white at 1.
+- X, Y and Z are each from 0 to 1000.
 - Columns may be in any order and either case, and others are ignored, as are empty rows. A file
   that has one of the five columns twice, even as X and x, is refused.
 - A line ends with LF or CR LF. A CR by itself is refused wherever it is, even inside quotes. Other

@@ -56,6 +56,15 @@ this. A quoted cell may have commas and doubled quotes, so a ditto mark can be w
 A swatch whose X, Y and Z are all zero is a failed reading, so the file is refused, even if that
 roll's other swatches are good. The message names the roll and the line. One or two zeros are taken.
 
+Some software writes readings with white at 1, which makes rolls seem to match when they don't. So a
+roll is called nearly black if none of its swatches has Y above 1.1, and one line on standard error
+names all that are:
+
+    shadelots: warning: these rolls are nearly black: N2, N3. Is white Y = 100 in their rows?
+
+If every roll is, the warning is about the whole file, and names none. A real deep black is warned
+of too, so the warning changes neither the report nor the exit code.
+
 | Option | Meaning |
 |-|-|
 | `-t`, `--tolerance` | The most that two rolls in a lot may differ, by CIEDE2000 |
@@ -116,8 +125,9 @@ report.
 - Each light's white, against its X and Z and against its chromaticity. All the published figures in
   the tests were written from memory, and haven't been compared with a copy of the standards.
 - Reading the options and the CSV, which includes that no line is lost and deciding which rows are
-  one roll, and printing the report. test/audit.py works out the colors again in Python, and audits
-  the built program's reports on the samples and on 1,000 rolls.
+  one roll, the warnings about nearly black rolls, and printing the report. test/audit.py works out
+  the colors again in Python, and audits the built program's reports on the samples and on 1,000
+  rolls.
 
 The claims are in src/, beside the code that they're about, and the longer arguments for the ceiling
 are in src/rivals.stet and src/proofs/.

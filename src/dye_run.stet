@@ -151,9 +151,7 @@ pub fn parse(text: Str) -> List<MeasuredRoll> {
 
 // Some software writes XYZ with white at 1. Read with white at 100, those are all nearly black, so
 // rolls that don't match would seem to. A very deep black could really read like this.
-pub fn may_be_on_unit_scale(measured: [MeasuredRoll]) -> Bool {
-  measured.all(roll => roll.readings.all(reading => reading.y <= 1.1))
-}
+pub fn MeasuredRoll.is_nearly_black(self) -> Bool { @readings.all(reading => reading.y <= 1.1) }
 
 pub fn with_colors(measured: [MeasuredRoll], white: Illuminant) -> List<Roll> {
   claim if succeeds {

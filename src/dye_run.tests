@@ -201,10 +201,10 @@ test "a row is only ignored if all of it is empty" {
   expect parse("note,{header},A,50,1,2,3") == parse(header + "A,50,1,2,3")
 }
 
-test "one swatch with Y above 1.1 shows that white is at 100" {
+test "one swatch with Y above 1.1 shows that its own roll has white at 100" {
   dark = header + "A,50,9,1.1,9\nB,50,1,0.5,1\n"
-  expect may_be_on_unit_scale(parse(dark))
-  expect not may_be_on_unit_scale(parse(dark + "B,50,1,1.101,1"))
+  expect parse(dark).map(roll => roll.is_nearly_black()) == [true, true]
+  expect parse(dark + "B,50,1,1.101,1").map(roll => roll.is_nearly_black()) == [true, false]
 }
 
 test "a roll needs a name and a length" {

@@ -49,12 +49,21 @@ fn read_rolls(file: cli.FileOrDash) -> List<MeasuredRoll> {
   dye_run.parse(bytes.utf8() else fail dye_run.BadInput { message: "the input isn't UTF-8" })
 }
 
+fn warn_of_nearly_black(measured: [MeasuredRoll]) {
+  dark = measured.filter(roll => roll.is_nearly_black())
+  if dark.size == measured.size {
+    Log.line("shadelots: warning: every swatch is nearly black. Is white Y = 100 in this file?")
+  } else if not dark.is_empty() {
+    names = system.unquoted_line(dark.map(roll => roll.name).join(", "))
+    Log.line(
+      "shadelots: warning: these rolls are nearly black: {names}. Is white Y = 100 in their rows?"
+    )
+  }
+}
+
 fn run(options: Options) -> Text {
   measured = read_rolls(options.file)
-  if dye_run.may_be_on_unit_scale(measured) {
-    Log.line("shadelots: warning: every swatch is nearly black. Is white Y = 100 in this file?")
-  }
-
+  warn_of_nearly_black(measured)
   rolls = dye_run.with_colors(measured, options.illuminant)
   report.text(sorter.sort_rolls(rolls, options.terms()), options.illuminant)
 }
