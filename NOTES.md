@@ -1,16 +1,7 @@
 # Notes
 
 ## Open questions
-- **When are two rolls within tolerance?** A roll has several swatches. We take the worst pair, one
-  swatch from each roll, since any part of one may be sewn to any part of the other. Comparing each
-  roll's own average would sell more (6% more of red-three-vats.csv, and no more of the other two
-  samples), and would let some visible seams through.
-- **What is the smallest acceptable lot measured in?** We take it to be yards, and not a count of
-  rolls. So one long roll can be a lot by itself.
-- **How much is "too much" within one roll?** We use the buyer's tolerance, unless the dyer gives a
-  tighter one.
-- **Are names that look alike in different alphabets one roll?** We take a Latin A and a Cyrillic А
-  for two, as we do O and 0. If a roll's rows mix them and each gives the length, it counts twice.
+None.
 
 ## Rules that must always hold
 1. Any two rolls in a lot match within the buyer's tolerance, swatch against swatch.
@@ -26,6 +17,10 @@
 9. No roll is sorted on a reading of 0, 0, 0.
 
 ## Other rules
+- Two rolls are compared by their worst pair of swatches, one from each, since any part of one may
+  be sewn to any part of the other.
+- The smallest lot is in yards, so one long roll can be a lot by itself.
+- A roll's own limit is the buyer's tolerance, unless a tighter one is given.
 - Differences are rounded up to hundredths. One that equals the tolerance is within it, and a lot
   that's exactly the smallest size is acceptable.
 - CIEDE2000's three weights are all 1. A buyer's figure for 2:1:1 or for CMC isn't the same measure.
@@ -40,6 +35,7 @@
 - Names that differ only in ways that can't be seen, such as by a zero-width or no-break space, are
   one roll, which is shown as its first row has it. Two that differ only in case, in the number of
   spaces between words, or in a letter's form, such as full width, are refused.
+- Names in different alphabets are different rolls, even if they look alike.
 - Any mistake in the file stops the whole run, and so does a file with no rolls.
 - A roll with one swatch is never held back. A roll's swatches are numbered from 1, in file order.
 - Among groupings that sell the same, fewer lots are preferred, though in a family of more than 16

@@ -53,6 +53,9 @@ A row is one line. A line break inside any cell is refused, even in the header o
 and the message gives the line where that cell starts. A lone `"`, such as a ditto mark, can cause
 this. A quoted cell may have commas and doubled quotes, so a ditto mark can be written as `""""`.
 
+Names in different alphabets are different rolls, even if they look alike, as a Latin A and a
+Cyrillic А do. So if one roll's rows mix the two, and each gives its length, it's counted twice.
+
 A swatch whose X, Y and Z are all zero is a failed reading, so the file is refused, even if that
 roll's other swatches are good. The message names the roll and the line. One or two zeros are taken.
 

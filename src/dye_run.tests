@@ -184,6 +184,11 @@ test "names that read differently are different rolls" {
   expect parse(two_rows("Écru 1", name)).map(roll => roll.name) == ["Écru 1", name]
 }
 
+test "so are names in different alphabets, even if they look alike" {
+  name = each("\u{410}1", "\u{391}1")  // These begin with a Cyrillic A and a Greek Alpha.
+  expect parse(two_rows("A1", name)).map(roll => roll.name) == ["A1", name]
+}
+
 test "a name needs something that can be seen" {
   for char in chars_that_are("White_Space") + chars_that_are("Default_Ignorable_Code_Point") {
     expected = if char is '\n' | '\r' {
