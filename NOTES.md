@@ -6,15 +6,19 @@ None.
 ## Rules that must always hold
 1. Any two rolls in a lot match within the buyer's tolerance, swatch against swatch.
 2. No lot is shorter than the buyer's smallest.
-3. Every roll appears exactly once, so the yardage adds up.
+3. Every roll is in exactly one place (a lot, the leftovers, off shade or held back), so the yardage
+   adds up.
 4. A roll is held back, with the reason, exactly when its own swatches disagree too much.
 5. The worst match shown for a lot is really its worst.
 6. No cube root from C is used unless cubing it gives the number back.
 7. The report says that no grouping sells more only when that's so, and the ceiling that it gives
-   otherwise is never too low.
+   otherwise is never too low. Both speak only of groupings that sell no off-shade roll.
 8. Every line of the file that isn't the header or empty is a swatch of a roll in the report, or else
    the file is refused.
-9. No roll is sorted on a reading of 0, 0, 0.
+9. No roll is sorted on a reading of 0, 0, 0, whether its own or the standard's.
+10. With a standard, every swatch of every roll in a lot or the leftovers is within the limit of it,
+    and each off-shade roll's reason names a swatch that isn't.
+11. Without a standard, no roll is off shade, and the report says nothing of either.
 
 ## Other rules
 - Two rolls are compared by their worst pair of swatches, one from each, since any part of one may
@@ -25,7 +29,7 @@ None.
   that's exactly the smallest size is acceptable.
 - CIEDE2000's three weights are all 1. A buyer's figure for 2:1:1 or for CMC isn't the same measure.
 - Lengths and tolerances have at most two decimal places. More are refused, and not rounded.
-- X, Y and Z are each from 0 to 1000.
+- X, Y and Z are each from 0 to 1000, in a swatch and in the standard. Spaces around them are ignored.
 - Columns may be in any order and either case, and others are ignored, as are empty rows. A file
   that has one of the five columns twice, even as X and x, is refused.
 - A line ends with LF or CR LF. A CR by itself is refused wherever it is, even inside quotes. Other
@@ -42,4 +46,11 @@ None.
   rolls they may not be the fewest.
 - The longest lot is listed first, and rolls are in file order. A lot of one roll has no worst match.
 - The L\*, a\* and b\* beside a roll are its swatches' average, and play no part in the sorting.
+- A roll's distance from the standard is its farthest swatch's. Of swatches that tie once they're
+  rounded up, the first counts. A distance that equals the limit is within it.
+- An uneven roll is held back whatever its distance, which its reason adds if it's beyond the limit.
+- The way that a swatch is off is its L\*, a\* and b\* less the standard's, each then rounded to the
+  nearest hundredth, with a half going away from zero. Any that rounds to 0.00 is left out.
+- A row's distance from the standard follows exactly two spaces, even if the rows then don't line up.
+- The warning of a nearly black standard comes after any other. A file that's refused gets none.
 - The same file and options always give the same report. Reordering its rows may change the lots.
