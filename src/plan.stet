@@ -2,11 +2,13 @@
 // no way to make a Plan that breaks the buyer's terms, or that loses or repeats a roll.
 import ./ciede2000 { DeltaE, difference }
 import ./rolls { Pair, Roll, Yards, hundredths, total_yards, worst_pair }
+import ./standard { Deviation, Standard }
 
 pub data Terms {
   tolerance: DeltaE,         // the most that two rolls in a lot may differ
   swatch_tolerance: DeltaE,  // the most that one roll's own swatches may differ
   min_lot: Yards,
+  standard: Standard? = none,
 }
 
 // Returns the two swatches for which a roll is held back, or none if it's even enough to sell.
@@ -30,6 +32,28 @@ spec fn is_reason(reason: Pair, roll: Roll, limit: DeltaE) -> Bool {
     and reason.difference > limit
 }
 
+// Returns a roll's farthest swatch from the standard, if there's a standard and it's too far.
+pub fn Terms.off_shade_swatch(self, roll: Roll) -> Deviation? {
+  claim (result is none) == is_on_shade(roll, @standard)
+  claim if result is some(reason) { is_too_far(reason, roll, @standard) }
+
+  standard = try @standard
+  farthest = standard.farthest_swatch(roll)
+  if farthest.distance > standard.tolerance { farthest } else { none }
+}
+
+pub spec fn is_on_shade(roll: Roll, standard: Standard?) -> Bool {
+  approved = standard else return true
+  every swatch in roll.swatches { difference(approved.color, swatch) <= approved.tolerance }
+}
+
+spec fn is_too_far(reason: Deviation, roll: Roll, standard: Standard?) -> Bool {
+  approved = standard else return false
+  reason.swatch < roll.swatches.size
+    and reason.distance == difference(approved.color, roll.swatches[reason.swatch])
+    and reason.distance > approved.tolerance
+}
+
 pub type Lot { pub readonly rolls: List<Roll>, pub readonly worst_match: Pair? }
   // The worst match is between two of the lot's rolls, and no two match worse.
   claim (@worst_match is none) == (@rolls.size < 2)
@@ -46,12 +70,14 @@ fn Lot.new(take rolls: List<Roll>) -> Lot {
   Lot { rolls, worst_match }
 }
 
+pub data OffShadeRoll { roll: Roll, reason: Deviation }
 pub data HeldRoll { roll: Roll, reason: Pair }
 
 pub type Plan {
   pub readonly terms: Terms,
   pub readonly lots: List<Lot>,
   pub readonly leftovers: List<Roll>,
+  pub readonly off_shade: List<OffShadeRoll>,
   pub readonly held: List<HeldRoll>,
 }
   // No seam shows: every swatch of a roll matches every swatch of each other roll in its lot.
@@ -65,7 +91,16 @@ pub type Plan {
     every roll in lot.rolls { is_even(roll, @terms.swatch_tolerance) }
   }
   claim every roll in @leftovers { is_even(roll, @terms.swatch_tolerance) }
+  claim every each in @off_shade { is_even(each.roll, @terms.swatch_tolerance) }
   claim every each in @held { is_reason(each.reason, each.roll, @terms.swatch_tolerance) }
+
+  // Every swatch that's sold or left over is within the limit of the standard, and each off-shade
+  // roll's reason names one that isn't.
+  claim every lot in @lots {
+    every roll in lot.rolls { is_on_shade(roll, @terms.standard) }
+  }
+  claim every roll in @leftovers { is_on_shade(roll, @terms.standard) }
+  claim every each in @off_shade { is_too_far(each.reason, each.roll, @terms.standard) }
 
 spec fn all_match(rolls: [Roll], tolerance: DeltaE) -> Bool {
   every j in 0..rolls.size {
@@ -84,12 +119,14 @@ pub spec fn Plan.accounts_for(self, rolls: [Roll]) -> Bool {
   each_appears_once = every roll: Roll {
     @lots.sum(lot => copies(lot.rolls, roll))
         + copies(@leftovers, roll)
+        + @off_shade.count(each => identical(each.roll, roll))
         + @held.count(each => identical(each.roll, roll))
       == copies(rolls, roll)
   }
 
   yardage = @lots.sum(lot => hundredths(lot.rolls))
     + hundredths(@leftovers)
+    + @off_shade.sum(each => each.roll.yards.units)
     + @held.sum(each => each.roll.yards.units)
   each_appears_once and yardage == hundredths(rolls)
 }
@@ -103,32 +140,41 @@ pub data Proposal { lot_count: Size, lot_numbers: List<Size?> }
 
 pub fn Plan.from_proposal(rolls: [Roll], terms: Terms, proposal: Proposal) -> Plan {
   require proposal.lot_numbers.size == rolls.size
-  claim if succeeds { result.terms == terms }
+  claim if succeeds { identical(result.terms, terms) }
   claim if succeeds { result.accounts_for(rolls) }
 
   var groups = List.filled(proposal.lot_count, List<Roll>())
-  var leftovers = List<Roll>(), held = List<HeldRoll>()
+  var leftovers = List<Roll>(), off_shade = List<OffShadeRoll>(), held = List<HeldRoll>()
   for at, roll in rolls {
     invariant every group in groups {
-      every each in group { is_even(each, terms.swatch_tolerance) }
+      every each in group {
+        is_even(each, terms.swatch_tolerance) and is_on_shade(each, terms.standard)
+      }
     }
 
     invariant every each in leftovers { is_even(each, terms.swatch_tolerance) }
+    invariant every each in leftovers { is_on_shade(each, terms.standard) }
+    invariant every each in off_shade { is_even(each.roll, terms.swatch_tolerance) }
+    invariant every each in off_shade { is_too_far(each.reason, each.roll, terms.standard) }
     invariant every each in held { is_reason(each.reason, each.roll, terms.swatch_tolerance) }
     invariant every sought: Roll {
       groups.sum(group => copies(group, sought))
           + copies(leftovers, sought)
+          + off_shade.count(each => identical(each.roll, sought))
           + held.count(each => identical(each.roll, sought))
         == copies(rolls[..at], sought)
     }
 
     invariant groups.sum(group => hundredths(group))
         + hundredths(leftovers)
+        + off_shade.sum(each => each.roll.yards.units)
         + held.sum(each => each.roll.yards.units)
       == hundredths(rolls[..at])
 
     if terms.reason_to_hold(roll) is some(reason) {
       held.push(HeldRoll { roll, reason })
+    } else if terms.off_shade_swatch(roll) is some(reason) {
+      off_shade.push(OffShadeRoll { roll, reason })
     } else if proposal.lot_numbers[at] is some(number) {
       groups[number].push(roll)
     } else {
@@ -136,7 +182,7 @@ pub fn Plan.from_proposal(rolls: [Roll], terms: Terms, proposal: Proposal) -> Pl
     }
   }
 
-  Plan { terms, lots: checked_lots(groups, terms), leftovers, held }
+  Plan { terms, lots: checked_lots(groups, terms), leftovers, off_shade, held }
 }
 
 fn checked_lots(groups: [List<Roll>], terms: Terms) -> List<Lot> {

@@ -1,4 +1,4 @@
-import ./helpers { gray }
+import ./helpers { gray, gray_standard }
 
 const terms = Terms { tolerance: 1.00, swatch_tolerance: 0.50, min_lot: 100 }
 
@@ -50,4 +50,27 @@ test "an uneven roll is held back even if it's proposed for a lot" {
 test "a roll that's exactly at the swatch tolerance isn't held back" {
   expect terms.reason_to_hold(gray("A", 50, [49.75, 50.25])) is none
   expect terms.reason_to_hold(gray("A", 50, [49.75, 50.2501])) is not none
+}
+
+const with_standard = Terms { ..terms, standard: gray_standard(50.0, 0.50) }
+
+test "a roll that's exactly at the standard's limit isn't off shade" {
+  expect with_standard.off_shade_swatch(gray("A", 50, [50.25, 50.5])) is none
+  expect with_standard.off_shade_swatch(gray("A", 50, [50.25, 50.501]))
+    == Deviation { swatch: 1, distance: 0.51 }
+}
+
+test "a roll beyond the limit is off shade whatever is proposed, unless it's uneven" {
+  rolls = [
+    gray("A", 100, [50.0]),
+    gray("Z", 50, [50.75]),
+    gray("C", 50, [55.0, 56.0]),
+    gray("D", 60, [40.0]),
+    gray("E", 20, [49.5]),
+  ]
+  proposal = Proposal { lot_count: 1, lot_numbers: [0, 0, 0, none, none] }
+  plan = Plan.from_proposal(rolls, with_standard, proposal)
+  expect names(plan.lots[0].rolls) == "A" and names(plan.leftovers) == "E"
+  expect plan.off_shade.map(each => each.roll.name) == ["Z", "D"]
+  expect plan.held.map(each => each.roll.name) == ["C"]
 }

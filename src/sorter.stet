@@ -3,7 +3,7 @@ part proofs/sorter
 
 import bitset { BitSet }
 import ./matches { Graph }
-import ./plan { Plan, Proposal, Terms, is_even }
+import ./plan { Plan, Proposal, Terms, is_even, is_on_shade }
 import ./rivals { Rival, is_made_from, is_sold, length_if, lot_length, lot_of, total_sold }
 import ./rolls { Roll, Yards, hundredths, total_yards }
 import ./search
@@ -15,7 +15,7 @@ pub data Sorted {
 
 // It has no clock or outside source of chance, so the same rolls always give the same lots.
 pub fn sort_rolls(rolls: [Roll], terms: Terms) -> Sorted uses nothing {
-  claim result.plan.terms == terms
+  claim identical(result.plan.terms, terms)
   claim result.plan.accounts_for(rolls)
 
   // No grouping that the buyer would accept sells more than the plan does, plus the shortfall.
@@ -26,18 +26,20 @@ pub fn sort_rolls(rolls: [Roll], terms: Terms) -> Sorted uses nothing {
     }
   }
 
-  var even_rolls = BitSet.new()
+  var available = BitSet.new()
   for at, roll in rolls {
     invariant every done in 0..at {
-      if is_even(rolls[done], terms.swatch_tolerance) { even_rolls.has(done) }
+      if may_be_sold(rolls[done], terms) { available.has(done) }
     }
 
-    if terms.reason_to_hold(roll) is none { even_rolls.add(at) }
+    if terms.reason_to_hold(roll) is none and terms.off_shade_swatch(roll) is none {
+      available.add(at)
+    }
   }
 
   graph = Graph.of_rolls(rolls, terms)
-  proof rivals_are_in_graph(rolls, terms, graph, even_rolls)
-  found = search.find_lots(graph, even_rolls)
+  proof rivals_are_in_graph(rolls, terms, graph, available)
+  found = search.find_lots(graph, available)
   var proposal = Proposal { lot_count: found.lots.size, lot_numbers: rolls.map(_ => none) }
   for number, lot in found.lots {
     for at in lot { proposal.lot_numbers[at] = number }
@@ -56,13 +58,12 @@ pub fn sort_rolls(rolls: [Roll], terms: Terms) -> Sorted uses nothing {
   Sorted { plan, shortfall: Yards.units(found.shortfall) }
 }
 
-// No roll in a lot is uneven, any two rolls in a lot match, and no lot is too short.
+// No roll in a lot is uneven or off shade, any two rolls in a lot match, and no lot is too short.
 pub spec fn is_acceptable(rival: Rival, rolls: [Roll], terms: Terms) -> Bool {
   rival.size == rolls.size
     and every at, roll in rolls {
       if rival[at] is some(lot) {
-        is_even(roll, terms.swatch_tolerance)
-          and yardage_in(rival, rolls, lot) >= terms.min_lot.units
+        may_be_sold(roll, terms) and yardage_in(rival, rolls, lot) >= terms.min_lot.units
       }
     }
     and every j in 0..rolls.size {
@@ -70,6 +71,10 @@ pub spec fn is_acceptable(rival: Rival, rolls: [Roll], terms: Terms) -> Bool {
         if rival[i] is not none and rival[i] == rival[j] { is_match(rolls[i], rolls[j], terms) }
       }
     }
+}
+
+spec fn may_be_sold(roll: Roll, terms: Terms) -> Bool {
+  is_even(roll, terms.swatch_tolerance) and is_on_shade(roll, terms.standard)
 }
 
 spec fn is_match(first: Roll, second: Roll, terms: Terms) -> Bool {

@@ -1,6 +1,6 @@
 import ./ciede2000 { DeltaE, difference }
 import ./graphs { best_of_all }
-import ./helpers { gray }
+import ./helpers { gray, gray_standard }
 import ./rolls { Length, total_yards }
 
 const terms = Terms { tolerance: 1.00, swatch_tolerance: 0.75, min_lot: 100 }
@@ -46,17 +46,43 @@ fn all_within(first: Roll, second: Roll, limit: DeltaE) -> Bool {
   first.swatches.all(mine => second.swatches.all(theirs => difference(mine, theirs) <= limit))
 }
 
-test "it sells as much as the best grouping of the even rolls" (drawn: List<(u8, u8, u8)>) {
+fn small_run(drawn: [(u8, u8, u8)]) -> List<Roll> {
   var rolls = List<Roll>()
   for at, (yards, shade, spread) in drawn.first_items(7) {
     head = 49.0 + F64(shade % 9) / 4.0
     rolls.push(gray("R{at}", Length(20 + yards % 100), [head, head + F64(spread % 5) / 4.0]))
   }
 
+  rolls
+}
+
+test "it sells as much as the best grouping of the even rolls" (drawn: List<(u8, u8, u8)>) {
+  rolls = small_run(drawn)
   even = rolls.filter(roll => all_within(roll, roll, 0.75))
   model =
     Graph(even.map(roll => roll.yards.units), 10_000, (i, j) => all_within(even[i], even[j], 1))
   sorted = sort_rolls(rolls, terms)
   expect sorted.plan.lots.sum(lot => total_yards(lot.rolls)).units == best_of_all(model).0
   expect sorted.plan.held.size == rolls.size - even.size and sorted.shortfall == 0
+}
+
+test "or with a standard, of those that are near it" (drawn: List<(u8, u8, u8)>, quarters: u8) {
+  rolls = small_run(drawn)
+  limit = DeltaE.units(25 * Int(quarters % 7))
+  even = rolls.filter(roll => all_within(roll, roll, 0.75))
+  near = even.filter(roll => all_within(roll, gray("standard", 1, [50.0]), limit))
+  model =
+    Graph(near.map(roll => roll.yards.units), 10_000, (i, j) => all_within(near[i], near[j], 1))
+  sorted = sort_rolls(rolls, Terms { ..terms, standard: gray_standard(50.0, limit) })
+  expect sorted.plan.lots.sum(lot => total_yards(lot.rolls)).units == best_of_all(model).0
+  expect sorted.plan.off_shade.map(each => each.roll) == even.filter(roll => not near.has(roll))
+  expect sorted.plan.held.size == rolls.size - even.size and sorted.shortfall == 0
+}
+
+test "off-shade rolls add nothing to the shortfall, or to the size of a family" {
+  rolls = drift("A", 21, 50.25, 42.0)
+  (limit, off_shade, shortfall) = each((600, 6, 0), (680, 4, 5_025))
+  sorted = sort_rolls(rolls, Terms { ..terms, standard: gray_standard(50.0, DeltaE.units(limit)) })
+  expect sorted.plan.off_shade.size == off_shade and sorted.plan.leftovers.size == 1
+  expect sorted.shortfall.units == shortfall
 }

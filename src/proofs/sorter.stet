@@ -2,7 +2,7 @@
 // accept.
 part of sorter
 
-proof fn rivals_are_in_graph(rolls: [Roll], terms: Terms, graph: Graph, even_rolls: BitSet) {
+proof fn rivals_are_in_graph(rolls: [Roll], terms: Terms, graph: Graph, available: BitSet) {
   require graph.lengths == rolls.map(roll => roll.yards.units)
   require graph.min_lot == max(terms.min_lot.units, 1)
   require every j in 0..rolls.size {
@@ -12,12 +12,12 @@ proof fn rivals_are_in_graph(rolls: [Roll], terms: Terms, graph: Graph, even_rol
   }
 
   require every at, roll in rolls {
-    if is_even(roll, terms.swatch_tolerance) { even_rolls.has(at) }
+    if may_be_sold(roll, terms) { available.has(at) }
   }
 
   claim every rival: Rival {
     if is_acceptable(rival, rolls, terms) {
-      is_made_from(graph, rival, even_rolls)
+      is_made_from(graph, rival, available)
         and total_sold(graph, rival) == yardage_sold(rival, rolls)
     }
   } by {
