@@ -1,70 +1,132 @@
 // Writes a sorted dye run for people to read.
 import unicode
-import ./cielab { Illuminant }
-import ./plan { HeldRoll, Lot, Plan }
+import ./ciede2000 { DeltaE }
+import ./cielab { Illuminant, Lab }
+import ./plan { HeldRoll, Lot, OffShadeRoll, Plan, Terms }
 import ./rolls { Roll, Yards, total_yards }
 import ./sorter { Sorted }
+import ./standard { Standard }
 
 pub fn text(sorted: Sorted, white: Illuminant) -> Text {
   plan = sorted.plan
+  terms = plan.terms
   var sections: List<Text> = [heading(plan, white)]
-  for at, lot in plan.lots { sections.push(lot_section(at + 1, lot)) }
+  for at, lot in plan.lots { sections.push(lot_section(at + 1, lot, terms)) }
   if not plan.leftovers.is_empty() {
-    sections.push("Left over: {amount(plan.leftovers)}\n{roll_table(plan.leftovers)}")
+    sections.push("Left over: {amount(plan.leftovers)}\n{roll_table(plan.leftovers, terms)}")
   }
 
-  if not plan.held.is_empty() { sections.push(held_section(plan.held)) }
+  if terms.standard is some(standard) and not plan.off_shade.is_empty() {
+    sections.push(off_shade_section(plan.off_shade, standard))
+  }
+
+  if not plan.held.is_empty() { sections.push(held_section(plan.held, terms)) }
   sections.push(totals(plan) + verdict(sorted.shortfall))
   sections.join("\n")
 }
 
 fn heading(plan: Plan, white: Illuminant) -> Text {
   terms = plan.terms
-  "Tolerance: {terms.tolerance} between rolls, {terms.swatch_tolerance} within a roll"
+  var lines = "Tolerance: {terms.tolerance} between rolls, {terms.swatch_tolerance} within a roll"
     + " (CIEDE2000, {white.title})\nSmallest lot: {yards_text(terms.min_lot)}\n"
+  if terms.standard is some(standard) {
+    lines.add("Standard: {color_text(standard.color)}, tolerance {standard.tolerance}\n")
+  }
+
+  lines
 }
 
-fn lot_section(number: Int, lot: Lot) -> Text {
+fn lot_section(number: Int, lot: Lot, terms: Terms) -> Text {
   var title = "Lot {number}: {amount(lot.rolls)}"
   if lot.worst_match is some(worst) {
     (first, second) = (lot.rolls[worst.first], lot.rolls[worst.second])
     title.add(", worst match {worst.difference} between {first.name} and {second.name}")
   }
 
-  "{title}\n{roll_table(lot.rolls)}"
+  if terms.standard is some(standard) {
+    farthest =
+      lot.rolls.map(roll => standard.distance_of(roll)).max() else panic("a lot has a roll")
+    title.add(", up to {distance_text(farthest)}")
+  }
+
+  "{title}\n{roll_table(lot.rolls, terms)}"
 }
 
-fn roll_table(rolls: [Roll]) -> Text {
+fn roll_table(rolls: [Roll], terms: Terms) -> Text {
   var rows = List<List<Text>>()
   for roll in rolls {
-    rows.push([roll.name, yards_text(roll.yards), average_color(roll)])
+    var shade = average_color(roll)
+    if terms.standard is some(standard) {
+      shade.add("  {distance_text(standard.distance_of(roll))}")
+    }
+
+    rows.push([roll.name, yards_text(roll.yards), shade])
   }
 
   indented(unicode.format_table(rows, [:left, :right]))
 }
 
-// This shows which way a roll is off shade. It plays no part in the sorting.
+// This shows which way a roll's color leans. It plays no part in the sorting.
 fn average_color(roll: Roll) -> Text {
-  l = mean_text(roll.swatches.map(color => color.l))
-  a = mean_text(roll.swatches.map(color => color.a))
-  b = mean_text(roll.swatches.map(color => color.b))
-  "L* {l}  a* {a}  b* {b}"
+  l = mean(roll.swatches.map(color => color.l))
+  a = mean(roll.swatches.map(color => color.a))
+  b = mean(roll.swatches.map(color => color.b))
+  color_text(Lab { l, a, b })
 }
 
-fn mean_text(values: [F64]) -> Text {
-  digits = (values.sum() / F64(values.size)).to_fixed(2)
+fn mean(values: [F64]) -> F64 { values.sum() / F64(values.size) }
+
+fn color_text(color: Lab) -> Text {
+  "L* {coordinate_text(color.l)}  a* {coordinate_text(color.a)}  b* {coordinate_text(color.b)}"
+}
+
+fn coordinate_text(value: F64) -> Text {
+  digits = value.to_fixed(2)
   (if digits == "-0.00" { "0.00" } else { digits }).pad_start(6)
 }
 
-fn held_section(held: [HeldRoll]) -> Text {
+fn off_shade_section(off_shade: [OffShadeRoll], standard: Standard) -> Text {
+  var rows = List<List<Text>>()
+  for each in off_shade {
+    var reason = "its swatch {each.reason.swatch + 1} is {distance_text(each.reason.distance)}"
+    ways = directions(each.roll.swatches[each.reason.swatch], standard.color)
+    if not ways.is_empty() { reason.add(": {ways.join(", ")}") }
+    rows.push([each.roll.name, yards_text(each.roll.yards), reason])
+  }
+
+  table = indented(unicode.format_table(rows, [:left, :right]))
+  "Off shade: {amount(off_shade.map(each => each.roll))}\n{table}"
+}
+
+// The ways in which a swatch differs from the standard, such as "3.40 darker".
+fn directions(swatch: Lab, approved: Lab) -> List<Text> {
+  axes = [
+    (swatch.l - approved.l, "lighter", "darker"),
+    (swatch.a - approved.a, "redder", "greener"),
+    (swatch.b - approved.b, "yellower", "bluer"),
+  ]
+
+  var ways = List<Text>()
+  for (gap, above, below) in axes {
+    digits = gap.abs().to_fixed(2)
+    if digits != "0.00" {
+      ways.push("{digits} {if gap > 0.0 { above } else { below }}")
+    }
+  }
+
+  ways
+}
+
+fn held_section(held: [HeldRoll], terms: Terms) -> Text {
   var rows = List<List<Text>>()
   for each in held {
     swatches = "its swatches {each.reason.first + 1} and {each.reason.second + 1}"
-    rows.push([
-      each.roll.name,
-      yards_text(each.roll.yards),
-      "{swatches} differ by {each.reason.difference}",
-    ])
+    var reason = "{swatches} differ by {each.reason.difference}"
+    if terms.off_shade_swatch(each.roll) is some(farthest) {
+      reason.add(", and it's {distance_text(farthest.distance)}")
+    }
+
+    rows.push([each.roll.name, yards_text(each.roll.yards), reason])
   }
 
   table = indented(unicode.format_table(rows, [:left, :right]))
@@ -73,13 +135,15 @@ fn held_section(held: [HeldRoll]) -> Text {
 
 fn totals(plan: Plan) -> Text {
   sellable = plan.lots.flat_map(lot => lot.rolls)
+  off_shade = plan.off_shade.map(each => each.roll)
   held = plan.held.map(each => each.roll)
-  rows = [
+  var rows: List<List<Text>> = [
     total_row("Sellable", sellable),
     total_row("Left over", plan.leftovers),
-    total_row("Held back", held),
-    total_row("Total", sellable + plan.leftovers + held),
   ]
+  if plan.terms.standard is not none { rows.push(total_row("Off shade", off_shade)) }
+  rows.push(total_row("Held back", held))
+  rows.push(total_row("Total", sellable + plan.leftovers + off_shade + held))
 
   unicode.format_table(rows, [:left, :right])
 }
@@ -99,5 +163,6 @@ fn amount(rolls: [Roll]) -> Text {
   "{rolls.size.with_noun("roll", "rolls")}, {yards_text(total_yards(rolls))}"
 }
 
+fn distance_text(distance: DeltaE) -> Text { "{distance} from the standard" }
 fn yards_text(yards: Yards) -> Text { "{yards.text().with_commas()} yd" }
 fn indented(lines: Str) -> Text { lines.lines().map(line => "  {line}\n").join("") }

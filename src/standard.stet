@@ -26,3 +26,5 @@ pub fn Standard.farthest_swatch(self, roll: Roll) -> Deviation {
 
   farthest
 }
+
+pub fn Standard.distance_of(self, roll: Roll) -> DeltaE { @farthest_swatch(roll).distance }
