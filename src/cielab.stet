@@ -8,6 +8,29 @@ pub type Tristimulus = F64 where 0.0 <= it <= 1000.0
 pub data Xyz { x: Tristimulus, y: Tristimulus, z: Tristimulus }
 pub data Lab { l: F64, a: F64, b: F64 }
 
+// On the command line, a reading is written as X,Y,Z.
+pub Xyz is Shown {
+  fn text(self) -> Text { "{@x},{@y},{@z}" }
+}
+
+pub Xyz is FromText {
+  misfit = "must be X,Y,Z, with each from 0 to 1000"
+
+  fn read(text: Str) -> Xyz? {
+    [x, y, z] = text.split(',').list() else return none
+    Xyz { x: try parse_tristimulus(x), y: try parse_tristimulus(y), z: try parse_tristimulus(z) }
+  }
+}
+
+fn parse_tristimulus(text: Str) -> Tristimulus? { Tristimulus.of(try text.trim().to_float()) }
+
+// Any cloth reflects some light, so 0, 0, 0 is a reading that failed.
+pub fn Xyz.has_failed(self) -> Bool { @x == 0.0 and @y == 0.0 and @z == 0.0 }
+
+// Some software writes XYZ with white at 1. Read with white at 100, those are all nearly black, so
+// rolls that don't match would seem to. A very deep black could really read like this.
+pub fn Xyz.is_nearly_black(self) -> Bool { @y <= 1.1 }
+
 // The light and the observer that readings were worked out for, and how white reads under them.
 // The numbers are ASTM E308's.
 pub table Illuminant | title: Str | x: F64  | z: F64 {

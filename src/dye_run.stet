@@ -54,7 +54,7 @@ fn Tally.add(edit self, row: Row, line: Int) {
   name = unicode.trim(row.roll)
   key = key_of(name)
   reading = Xyz { x: row.x, y: row.y, z: row.z }
-  if reading.x == 0.0 and reading.y == 0.0 and reading.z == 0.0 {
+  if reading.has_failed() {
     fail bad_line(line, "a swatch of roll {name} reads 0, 0, 0, which no cloth does")
   }
 
@@ -149,9 +149,9 @@ pub fn parse(text: Str) -> List<MeasuredRoll> {
   tally.rolls.values()
 }
 
-// Some software writes XYZ with white at 1. Read with white at 100, those are all nearly black, so
-// rolls that don't match would seem to. A very deep black could really read like this.
-pub fn MeasuredRoll.is_nearly_black(self) -> Bool { @readings.all(reading => reading.y <= 1.1) }
+pub fn MeasuredRoll.is_nearly_black(self) -> Bool {
+  @readings.all(reading => reading.is_nearly_black())
+}
 
 pub fn with_colors(measured: [MeasuredRoll], white: Illuminant) -> List<Roll> {
   claim if succeeds {

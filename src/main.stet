@@ -5,19 +5,21 @@ import cli
 import io
 import system
 import ./ciede2000 { DeltaE }
-import ./cielab { Illuminant }
+import ./cielab { Illuminant, Xyz }
 import ./cube_roots
 import ./dye_run { MeasuredRoll }
 import ./plan { Terms }
 import ./report
 import ./rolls { Yards }
 import ./sorter
+import ./standard { Standard }
 
 // The C library is only reached through the function that checks its answers.
 claim never uses cube_roots.Libm except [cube_roots.checked]
 
 type Tolerance = DeltaE where it >= 0, "can't be negative"
 type MinLot = Yards where it >= 0, "can't be negative"
+type Reading = Xyz where not it.has_failed(), "can't be all zero"
 
 // Groups dyed rolls into lots that match closely enough to sell together.
 data Options {
@@ -25,14 +27,20 @@ data Options {
   tolerance: Tolerance,  // the most that two rolls in a lot may differ, by CIEDE2000
   min_lot: MinLot,  // the smallest lot that the buyer accepts
   swatch_tolerance: Tolerance?,  // a tighter limit for one roll's own swatches
+  standard: Reading?,  // the reading of the buyer's approved swatch, under the same light
+  standard_tolerance: Tolerance?,  // the most that a roll may differ from it, if not the tolerance
   illuminant: Illuminant = :d65_10,  // the light and observer of the readings
-} where (swatch_tolerance else tolerance) <= tolerance, "--swatch-tolerance is above --tolerance"
+}
+  where (swatch_tolerance else tolerance) <= tolerance, "--swatch-tolerance is above --tolerance",
+    standard is not none or standard_tolerance is none, "--standard-tolerance needs --standard"
 
 Options is cli.Cli {
   file as "FILE",
   tolerance as "-t --tolerance DELTA_E",
   min_lot as "-m --min-lot YARDS",
   swatch_tolerance as "--swatch-tolerance DELTA_E",
+  standard as "--standard X,Y,Z",
+  standard_tolerance as "--standard-tolerance DELTA_E",
   illuminant as "--illuminant"
 }
 
@@ -41,6 +49,10 @@ fn Options.terms(self) -> Terms {
     tolerance: @tolerance,
     swatch_tolerance: @swatch_tolerance else @tolerance,
     min_lot: @min_lot,
+    standard: @standard.map(reading => Standard {
+      color: cielab.convert([reading], @illuminant)[0],
+      tolerance: @standard_tolerance else @tolerance,
+    }),
   }
 }
 
@@ -49,7 +61,7 @@ fn read_rolls(file: cli.FileOrDash) -> List<MeasuredRoll> {
   dye_run.parse(bytes.utf8() else fail dye_run.BadInput { message: "the input isn't UTF-8" })
 }
 
-fn warn_of_nearly_black(measured: [MeasuredRoll]) {
+fn warn_of_nearly_black(measured: [MeasuredRoll], standard: Xyz?) {
   dark = measured.filter(roll => roll.is_nearly_black())
   if dark.size == measured.size {
     Log.line("shadelots: warning: every swatch is nearly black. Is white Y = 100 in this file?")
@@ -59,11 +71,15 @@ fn warn_of_nearly_black(measured: [MeasuredRoll]) {
       "shadelots: warning: these rolls are nearly black: {names}. Is white Y = 100 in their rows?"
     )
   }
+
+  if standard is some(reading) and reading.is_nearly_black() {
+    Log.line("shadelots: warning: the standard is nearly black. Is white Y = 100 in its reading?")
+  }
 }
 
 fn run(options: Options) -> Text {
   measured = read_rolls(options.file)
-  warn_of_nearly_black(measured)
+  warn_of_nearly_black(measured, options.standard)
   rolls = dye_run.with_colors(measured, options.illuminant)
   report.text(sorter.sort_rolls(rolls, options.terms()), options.illuminant)
 }
