@@ -51,7 +51,16 @@ def shortfall(last_line):
     return Decimal(re.fullmatch(pattern, last_line)[1].replace(",", ""))
 
 
-def audit(path, tolerance, min_lot, sells_at_least, ceiling):
+def off_shade_reason(standard, swatches):
+    distances = [worst([(standard, swatch)]) for swatch in swatches]
+    at = distances.index(max(distances))
+    gaps = [round(mine - theirs, 2) for mine, theirs in zip(swatches[at], standard)]
+    words = ("darker", "lighter"), ("greener", "redder"), ("bluer", "yellower")
+    ways = ", ".join(f"{abs(gap):.2f} {pair[gap > 0]}" for gap, pair in zip(gaps, words) if gap)
+    return f"its swatch {at + 1} is {distances[at]:.2f} from the standard" + (ways and f": {ways}")
+
+
+def audit(path, tolerance, min_lot, sells_at_least, ceiling, standard=None, limit=None):
     yards, colors = {}, {}
     with open(path) as file:
         for row in csv.DictReader(file):
@@ -59,10 +68,18 @@ def audit(path, tolerance, min_lot, sells_at_least, ceiling):
             colors.setdefault(row["roll"], []).append(lab(row))
 
     command = [os.environ["PROGRAM"], path, "-t", tolerance, "-m", str(min_lot)]
+    sums, too_far = {"Sellable": 0, "Left over": 0, "Held back": 0}, set()
+    if standard:
+        command += ["--standard", standard, "--standard-tolerance", limit]
+        approved = lab(dict(zip("XYZ", standard.split(","))))
+        distances = {name: worst(product([approved], colors[name])) for name in colors}
+        too_far = {name for name in colors if distances[name] > Decimal(limit)}
+        sums["Off shade"] = 0
+
     report = subprocess.run(command, check=True, capture_output=True, encoding="utf-8").stdout
     _, *sections, totals = report.split("\n\n")
 
-    seen, lots, sums = [], [], {"Sellable": 0, "Left over": 0, "Held back": 0}
+    seen, lots = [], []
     for section in sections:
         title, *lines = section.splitlines()
         names = [line.split()[0] for line in lines]
@@ -77,14 +94,26 @@ def audit(path, tolerance, min_lot, sells_at_least, ceiling):
             spread = worst(combinations(colors[name], 2))
             assert f" {yards[name]:,.2f} yd " in line, line
             assert (spread > Decimal(tolerance)) == (kind == "Held back"), line
-            assert kind != "Held back" or line.endswith(f"differ by {spread:.2f}"), line
+            assert kind == "Held back" or (name in too_far) == (kind == "Off shade"), line
+            if kind == "Held back":
+                reason = f"differ by {spread:.2f}"
+                if name in too_far:
+                    reason += f", and it's {distances[name]:.2f} from the standard"
+                assert line.endswith(reason), line
+            elif kind == "Off shade":
+                assert line.endswith(f" yd  {off_shade_reason(approved, colors[name])}"), line
+            elif standard:
+                assert line.endswith(f"  {distances[name]:.2f} from the standard"), line
 
         if kind == "Sellable":
             gaps = {(a, b): worst(product(colors[a], colors[b])) for a, b in combinations(names, 2)}
-            shown, a, b = re.search(r"worst match (\S+) between (\S+) and (\S+)", title).groups()
+            shown, a, b = re.search(r"worst match (\S+) between (\S+) and ([^,]+)", title).groups()
             assert Decimal(shown) == gaps[a, b] == max(gaps.values()) <= Decimal(tolerance), title
             assert length >= min_lot, title
             lots.append(length)
+            if standard:
+                farthest = max(distances[name] for name in names)
+                assert title.endswith(f", up to {farthest:.2f} from the standard"), title
 
     assert sorted(seen) == sorted(yards), "a roll is missing or repeated"
     assert lots == sorted(lots, reverse=True), "the longest lot isn't first"
@@ -113,3 +142,9 @@ audit(SAMPLES / "red-three-vats.csv", "1", 500, sells_at_least=4200, ceiling=424
 write_large_run("large.csv", 1000)
 audit("large.csv", "1", 800, sells_at_least=79_000, ceiling=79_519)
 audit("large.csv", "1", 8000, sells_at_least=34_000, ceiling=55_794)
+audit(SAMPLES / "navy-twill.csv", "1", 200, sells_at_least=660.5, ceiling=660.5,
+      standard="4.403,4.415,10.339", limit="1")
+audit(SAMPLES / "red-three-vats.csv", "1", 500, sells_at_least=3372.5, ceiling=3372.5,
+      standard="21.037,12.715,5.515", limit="1.5")
+audit("large.csv", "1", 800, sells_at_least=64_000, ceiling=64_593,
+      standard="20.5,12.5,5.5", limit="1.5")
