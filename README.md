@@ -3,7 +3,7 @@
 Groups dyed fabric rolls into lots that match closely enough to sell together. Give it each roll's
 length and XYZ swatch readings, the buyer's tolerance and the smallest lot that they'll take. It
 prints the lots, the worst match in each, the leftovers, and any rolls that are held back for being
-uneven.
+uneven. Given the buyer's standard, it also sets aside the rolls that are off shade.
 
 ## Running it
 Build it with `stet build`, on Linux with a C compiler and the GNU C library. That writes tmp/main,
@@ -73,12 +73,54 @@ of too, so the warning changes neither the report nor the exit code.
 | `-t`, `--tolerance` | The most that two rolls in a lot may differ, by CIEDE2000 |
 | `-m`, `--min-lot` | The smallest lot, in yards |
 | `--swatch-tolerance` | The most that one roll's own swatches may differ. It's the tolerance, unless you set it lower |
+| `--standard` | The X,Y,Z of the buyer's approved swatch, under the same light as the rolls. Each is from 0 to 1000, and they can't all be zero |
+| `--standard-tolerance` | The most that a roll may differ from the standard. It's the tolerance, unless you set it lower or higher |
 | `--illuminant` | The light and observer of the readings: `d65-10` unless you choose another from `--help` |
 
 It exits with 1 for a mistake in the input, 2 for a wrong option or a file that can't be read, 3 if
 the report couldn't be written, and 4 if the C library gave a wrong cube root. It also exits with 2
 if tmp/main.foreign is missing, with 141 if a pipe's reader goes away, and with 101 if the C library
 crashes or the lots fail one of the checks below.
+
+## Sorting against a standard
+A lot can match itself and still be the wrong shade. With `--standard`, a roll is off shade if any
+of its swatches is too far from the one that the buyer approved, and the lots are made from the rest.
+
+    $ tmp/main samples/navy-twill.csv -t 1 -m 200 --standard 4.403,4.415,10.339 --standard-tolerance 0.8
+    Tolerance: 1.00 between rolls, 1.00 within a roll (CIEDE2000, D65/10°)
+    Smallest lot: 200.00 yd
+    Standard: L*  25.00  a*   3.00  b* -21.00, tolerance 0.80
+
+    Lot 1: 4 rolls, 348.50 yd, worst match 0.76 between N05 and N10, up to 0.72 from the standard
+      N03  96.00 yd  L*  25.77  a*   2.89  b* -21.06  0.60 from the standard
+      N05  80.00 yd  L*  25.90  a*   3.07  b* -21.32  0.72 from the standard
+      N07  78.00 yd  L*  25.42  a*   3.05  b* -21.18  0.37 from the standard
+      N10  94.50 yd  L*  25.00  a*   2.96  b* -20.93  0.11 from the standard
+
+    Lot 2: 3 rolls, 233.50 yd, worst match 0.33 between N01 and N02, up to 0.78 from the standard
+      N01   75.00 yd  L*  24.00  a*   2.91  b* -20.64  0.78 from the standard
+      N02  106.00 yd  L*  24.27  a*   2.99  b* -20.94  0.57 from the standard
+      N04   52.50 yd  L*  24.11  a*   3.05  b* -20.78  0.73 from the standard
+
+    Off shade: 2 rolls, 171.00 yd
+      N06  78.50 yd  its swatch 3 is 0.94 from the standard: 1.19 darker, 0.16 redder, 0.43 yellower
+      N09  92.50 yd  its swatch 3 is 2.46 from the standard: 3.42 darker, 0.11 redder, 0.21 yellower
+
+    Held back: 1 roll, 84.50 yd
+      N08  84.50 yd  its swatches 1 and 3 differ by 1.29, and it's 1.09 from the standard
+
+    Sellable   582.00 yd  in 7 rolls
+    Left over    0.00 yd  in 0 rolls
+    Off shade  171.00 yd  in 2 rolls
+    Held back   84.50 yd  in 1 roll
+    Total      837.50 yd  in 10 rolls
+    No grouping sells more.
+
+A roll's distance is its farthest swatch's. An off-shade roll says how that swatch's L\*, a\* and b\*
+differ from the standard's, so that it can be corrected. An uneven roll is held back whatever its
+distance. The last line speaks only of groupings that sell no off-shade roll.
+
+If the standard's Y is 1.1 or less, it's still used, with a warning that it's nearly black.
 
 ## How it sorts
 Readings are converted to CIELAB with glibc's `cbrt`, which runs in a sandbox with no access to your
@@ -100,14 +142,20 @@ The proofs are about runs that finish. They start from the rolls that were read,
 differences as given, and stop at the figures that the report is written from.
 
 **Proved,** for any rolls and whatever the annealing finds:
-- Every roll is in exactly one place (a lot, the leftovers or on hold), and the yardage adds up.
+- Every roll is in exactly one place (a lot, the leftovers, off shade or on hold), and the yardage
+  adds up.
 - A roll is held back exactly when two of its swatches differ by more than the swatch tolerance, and
   its reason names two that do.
+- With a standard, every swatch of every roll in a lot or the leftovers is within the limit of it,
+  and each off-shade roll's reason names a swatch that isn't, with its true distance. Without one,
+  no roll is off shade.
+- A roll's distance from the standard is its farthest swatch's, and the first counts in a tie. That
+  the report shows this swatch and this distance is only tested.
 - A lot's worst match is between two of its rolls, and no two match worse.
-- The ceiling is never too low: no grouping that meets the terms sells more than the lots do plus
-  that figure. This covers setting rolls aside, splitting them into families and solving the small
-  ones, and relies on the last check below. The words "No grouping sells more" are chosen exactly
-  when the figure is 0.
+- The ceiling is never too low: no grouping that meets the terms, and so sells no off-shade roll,
+  sells more than the lots do plus that figure. This covers setting rolls aside, splitting them into
+  families and solving the small ones, and relies on the last check below. The words "No grouping
+  sells more" are chosen exactly when the figure is 0.
 - No roll that's read has a reading of 0, 0, 0. That the file is then refused, and that other
   readings are taken, is only tested.
 - Converting the readings keeps each roll's name, length and number of swatches.
@@ -127,6 +175,9 @@ report.
   both directions.
 - Each light's white, against its X and Z and against its chromaticity. All the published figures in
   the tests were written from memory, and haven't been compared with a copy of the standards.
+- Reading and converting the standard, its warning, each lot's farthest distance, what's said of a
+  held roll's distance, which way a swatch is off, and that a report with no standard has none of
+  these.
 - Reading the options and the CSV, which includes that no line is lost and deciding which rows are
   one roll, the warnings about nearly black rolls, and printing the report. test/audit.py works out
   the colors again in Python, and audits the built program's reports on the samples and on 1,000
