@@ -33,6 +33,8 @@ proof fn sum_below_is_covered(size: Int, listed: [Size], f: fn(Int) -> Int) {
 
   if size > 0 {
     sum_below_is_covered(size - 1, listed, f)
+
+    // The last position adds at least as much on the right as it does on the left.
     prove listed.sum(at => if at == size - 1 { f(at) } else { 0 }) >= f(size - 1)
   }
 }
