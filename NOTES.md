@@ -1,7 +1,10 @@
 # Notes
 
 ## Open questions
-None.
+- Should a reserved roll that's uneven or off shade go with the leftovers? The ticket for
+  `--reserve` puts every reserved roll there, but that would break rules 4 and 10, which it doesn't
+  name, and would hide what's wrong with a roll that may be promised to someone. So for now such a
+  roll is listed and counted as held back or off shade, with its reason and then `reserved`.
 
 ## Rules that must always hold
 1. Any two rolls in a lot match within the buyer's tolerance, swatch against swatch.
@@ -12,13 +15,15 @@ None.
 5. The worst match shown for a lot is really its worst.
 6. No cube root from C is used unless cubing it gives the number back.
 7. The report says that no grouping sells more only when that's so, and the ceiling that it gives
-   otherwise is never too low. Both speak only of groupings that sell no off-shade roll.
+   otherwise is never too low. Both speak only of groupings that sell no off-shade or reserved roll.
 8. Every line of the file that isn't the header or empty is a swatch of a roll in the report, or else
    the file is refused.
 9. No roll is sorted on a reading of 0, 0, 0, whether its own or the standard's.
 10. With a standard, every swatch of every roll in a lot or the leftovers is within the limit of it,
     and each off-shade roll's reason names a swatch that isn't.
 11. Without a standard, no roll is off shade, and the report says nothing of either.
+12. No reserved roll is in a lot.
+13. Without `--reserve`, no roll is reserved, and the report says nothing of it.
 
 ## Other rules
 - Two rolls are compared by their worst pair of swatches, one from each, since any part of one may
@@ -53,4 +58,11 @@ None.
   nearest hundredth, with a half going away from zero. Any that rounds to 0.00 is left out.
 - A row's distance from the standard follows exactly two spaces, even if the rows then don't line up.
 - The warning of a nearly black standard comes after any other. A file that's refused gets none.
+- A reserved roll is left over, unless it's uneven or off shade. Wherever it is, its row ends with
+  exactly two spaces and `reserved`.
+- Each `--reserve` gives one whole name, and repeating one changes nothing. It may differ from the
+  file's only in ways that can't be seen. Any other name is unknown, as is a blank one.
+- The first unknown name stops the run with exit code 2, and with no report or warning. A mistake in
+  the file is reported ahead of it.
+- A reserved roll that's nearly black is still warned of.
 - The same file and options always give the same report. Reordering its rows may change the lots.
