@@ -9,6 +9,7 @@ pub data Terms {
   swatch_tolerance: DeltaE,  // the most that one roll's own swatches may differ
   min_lot: Yards,
   standard: Standard? = none,
+  reserved: Set<Text> = Set(),  // the rolls that aren't for sale, each by its exact name
 }
 
 // Returns the two swatches for which a roll is held back, or none if it's even enough to sell.
@@ -102,6 +103,11 @@ pub type Plan {
   claim every roll in @leftovers { is_on_shade(roll, @terms.standard) }
   claim every each in @off_shade { is_too_far(each.reason, each.roll, @terms.standard) }
 
+  // No reserved roll is sold.
+  claim every lot in @lots {
+    every roll in lot.rolls { not @terms.reserved.has(roll.name) }
+  }
+
 spec fn all_match(rolls: [Roll], tolerance: DeltaE) -> Bool {
   every j in 0..rolls.size {
     every i in 0..j { swatches_match(rolls[i], rolls[j], tolerance) }
@@ -148,7 +154,9 @@ pub fn Plan.from_proposal(rolls: [Roll], terms: Terms, proposal: Proposal) -> Pl
   for at, roll in rolls {
     invariant every group in groups {
       every each in group {
-        is_even(each, terms.swatch_tolerance) and is_on_shade(each, terms.standard)
+        is_even(each, terms.swatch_tolerance)
+          and is_on_shade(each, terms.standard)
+          and not terms.reserved.has(each.name)
       }
     }
 
@@ -175,7 +183,7 @@ pub fn Plan.from_proposal(rolls: [Roll], terms: Terms, proposal: Proposal) -> Pl
       held.push(HeldRoll { roll, reason })
     } else if terms.off_shade_swatch(roll) is some(reason) {
       off_shade.push(OffShadeRoll { roll, reason })
-    } else if proposal.lot_numbers[at] is some(number) {
+    } else if proposal.lot_numbers[at] is some(number) and not terms.reserved.has(roll.name) {
       groups[number].push(roll)
     } else {
       leftovers.push(roll)

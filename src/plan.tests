@@ -74,3 +74,19 @@ test "a roll beyond the limit is off shade whatever is proposed, unless it's une
   expect plan.off_shade.map(each => each.roll.name) == ["Z", "D"]
   expect plan.held.map(each => each.roll.name) == ["C"]
 }
+
+test "a reserved roll is left over whatever is proposed, unless it's uneven or off shade" {
+  rolls = [
+    gray("A", 100, [50.0]),
+    gray("Z", 50, [50.0]),
+    gray("C", 50, [49.5, 50.25]),
+    gray("D", 60, [50.75]),
+    gray("E", 20, [50.0]),
+  ]
+  reserving = Terms { ..with_standard, reserved: Set.of(["Z", "C", "D"]) }
+  proposal = Proposal { lot_count: 1, lot_numbers: [0, 0, 0, 0, none] }
+  plan = Plan.from_proposal(rolls, reserving, proposal)
+  expect names(plan.lots[0].rolls) == "A" and names(plan.leftovers) == "Z E"
+  expect plan.off_shade.map(each => each.roll.name) == ["D"]
+  expect plan.held.map(each => each.roll.name) == ["C"]
+}

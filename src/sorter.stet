@@ -32,7 +32,9 @@ pub fn sort_rolls(rolls: [Roll], terms: Terms) -> Sorted uses nothing {
       if may_be_sold(rolls[done], terms) { available.has(done) }
     }
 
-    if terms.reason_to_hold(roll) is none and terms.off_shade_swatch(roll) is none {
+    if terms.reason_to_hold(roll) is none
+        and terms.off_shade_swatch(roll) is none
+        and not terms.reserved.has(roll.name) {
       available.add(at)
     }
   }
@@ -58,7 +60,8 @@ pub fn sort_rolls(rolls: [Roll], terms: Terms) -> Sorted uses nothing {
   Sorted { plan, shortfall: Yards.units(found.shortfall) }
 }
 
-// No roll in a lot is uneven or off shade, any two rolls in a lot match, and no lot is too short.
+// No roll in a lot is uneven, off shade or reserved, any two rolls in a lot match, and no lot is
+// too short.
 pub spec fn is_acceptable(rival: Rival, rolls: [Roll], terms: Terms) -> Bool {
   rival.size == rolls.size
     and every at, roll in rolls {
@@ -74,7 +77,9 @@ pub spec fn is_acceptable(rival: Rival, rolls: [Roll], terms: Terms) -> Bool {
 }
 
 spec fn may_be_sold(roll: Roll, terms: Terms) -> Bool {
-  is_even(roll, terms.swatch_tolerance) and is_on_shade(roll, terms.standard)
+  is_even(roll, terms.swatch_tolerance)
+    and is_on_shade(roll, terms.standard)
+    and not terms.reserved.has(roll.name)
 }
 
 spec fn is_match(first: Roll, second: Roll, terms: Terms) -> Bool {

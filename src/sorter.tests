@@ -79,10 +79,31 @@ test "or with a standard, of those that are near it" (drawn: List<(u8, u8, u8)>,
   expect sorted.plan.held.size == rolls.size - even.size and sorted.shortfall == 0
 }
 
+test "or of those that aren't reserved" (drawn: List<(u8, u8, u8)>, picks: List<u8>) {
+  rolls = small_run(drawn)
+  names = picks.first_items(4).map(pick => "R{pick % 7}")
+  even = rolls.filter(roll => all_within(roll, roll, 0.75))
+  free = even.filter(roll => not names.has(roll.name))
+  model =
+    Graph(free.map(roll => roll.yards.units), 10_000, (i, j) => all_within(free[i], free[j], 1))
+  sorted = sort_rolls(rolls, Terms { ..terms, reserved: Set.of(names) })
+  sold = sorted.plan.lots.flat_map(lot => lot.rolls)
+  expect total_yards(sold).units == best_of_all(model).0 and sold.all(roll => free.has(roll))
+  expect sorted.plan.leftovers == even.filter(roll => not sold.has(roll))
+  expect sorted.plan.held.size == rolls.size - even.size and sorted.shortfall == 0
+}
+
 test "off-shade rolls add nothing to the shortfall, or to the size of a family" {
   rolls = drift("A", 21, 50.25, 42.0)
   (limit, off_shade, shortfall) = each((600, 6, 0), (680, 4, 5_025))
   sorted = sort_rolls(rolls, Terms { ..terms, standard: gray_standard(50.0, DeltaE.units(limit)) })
   expect sorted.plan.off_shade.size == off_shade and sorted.plan.leftovers.size == 1
   expect sorted.shortfall.units == shortfall
+}
+
+test "nor do reserved rolls" {
+  // Reserving A3 leaves families of 3 and 17, and reserving A5 leaves 5 and 15.
+  (name, shortfall) = each(("A3", 5_025), ("A5", 0))
+  sorted = sort_rolls(drift("A", 21, 50.25, 42.0), Terms { ..terms, reserved: Set.of([name]) })
+  expect sorted.plan.leftovers.size == 3 and sorted.shortfall.units == shortfall
 }
