@@ -17,7 +17,7 @@ pub fn text(sorted: Sorted, white: Illuminant) -> Text {
   }
 
   if terms.standard is some(standard) and not plan.off_shade.is_empty() {
-    sections.push(off_shade_section(plan.off_shade, standard))
+    sections.push(off_shade_section(plan.off_shade, standard, terms))
   }
 
   if not plan.held.is_empty() { sections.push(held_section(plan.held, terms)) }
@@ -60,10 +60,15 @@ fn roll_table(rolls: [Roll], terms: Terms) -> Text {
       shade.add("  {distance_text(standard.distance_of(roll))}")
     }
 
-    rows.push([roll.name, yards_text(roll.yards), shade])
+    rows.push(roll_row(roll, shade, terms))
   }
 
   indented(unicode.format_table(rows, [:left, :right]))
+}
+
+fn roll_row(roll: Roll, details: Str, terms: Terms) -> List<Text> {
+  mark = if terms.reserved.has(roll.name) { "  reserved" } else { "" }
+  [roll.name, yards_text(roll.yards), details + mark]
 }
 
 // This shows which way a roll's color leans. It plays no part in the sorting.
@@ -85,13 +90,13 @@ fn coordinate_text(value: F64) -> Text {
   (if digits == "-0.00" { "0.00" } else { digits }).pad_start(6)
 }
 
-fn off_shade_section(off_shade: [OffShadeRoll], standard: Standard) -> Text {
+fn off_shade_section(off_shade: [OffShadeRoll], standard: Standard, terms: Terms) -> Text {
   var rows = List<List<Text>>()
   for each in off_shade {
     var reason = "its swatch {each.reason.swatch + 1} is {distance_text(each.reason.distance)}"
     ways = directions(each.roll.swatches[each.reason.swatch], standard.color)
     if not ways.is_empty() { reason.add(": {ways.join(", ")}") }
-    rows.push([each.roll.name, yards_text(each.roll.yards), reason])
+    rows.push(roll_row(each.roll, reason, terms))
   }
 
   table = indented(unicode.format_table(rows, [:left, :right]))
@@ -126,7 +131,7 @@ fn held_section(held: [HeldRoll], terms: Terms) -> Text {
       reason.add(", and it's {distance_text(farthest.distance)}")
     }
 
-    rows.push([each.roll.name, yards_text(each.roll.yards), reason])
+    rows.push(roll_row(each.roll, reason, terms))
   }
 
   table = indented(unicode.format_table(rows, [:left, :right]))

@@ -112,3 +112,41 @@ test "a distance follows two spaces, even if another row's color is wider" {
   standard = Standard { color: colors[0], tolerance: 1 }
   expect roll_table(rolls, Terms { ..terms, standard }).contains("-99.90  0.00 from the standard\n")
 }
+
+test "a reserved roll's row says so, and one that's uneven or off shade keeps its reason" {
+  rolls = [
+    gray("A", 100, [50.0]),
+    gray("B", 20, [50.25]),
+    gray("C", 30, [51.0]),
+    gray("D", 40, [49.0]),
+    gray("E", 50, [50.0, 49.25]),
+    gray("F", 60, [50.0, 49.0]),
+  ]
+  standard = gray_standard(50.0, 0.75)
+  sorted = sorter.sort_rolls(rolls, Terms { ..terms, standard, reserved: Set.of(["A", "D", "E"]) })
+  expect text(sorted, :d65_10) == """
+    Tolerance: 1.00 between rolls, 0.50 within a roll (CIEDE2000, D65/10°)
+    Smallest lot: 100.00 yd
+    Standard: L*  50.00  a*   0.00  b*   0.00, tolerance 0.75
+
+    Left over: 2 rolls, 120.00 yd
+      A  100.00 yd  L*  50.00  a*   0.00  b*   0.00  0.00 from the standard  reserved
+      B   20.00 yd  L*  50.25  a*   0.00  b*   0.00  0.25 from the standard
+
+    Off shade: 2 rolls, 70.00 yd
+      C  30.00 yd  its swatch 1 is 1.00 from the standard: 1.00 lighter
+      D  40.00 yd  its swatch 1 is 1.00 from the standard: 1.00 darker  reserved
+
+    Held back: 2 rolls, 110.00 yd
+      E  50.00 yd  its swatches 1 and 2 differ by 0.75  reserved
+      F  60.00 yd  its swatches 1 and 2 differ by 1.00, and it's 1.00 from the standard
+
+    Sellable     0.00 yd  in 0 rolls
+    Left over  120.00 yd  in 2 rolls
+    Off shade   70.00 yd  in 2 rolls
+    Held back  110.00 yd  in 2 rolls
+    Total      300.00 yd  in 6 rolls
+    No grouping sells more.
+
+    """
+}
