@@ -149,6 +149,29 @@ pub fn parse(text: Str) -> List<MeasuredRoll> {
   tally.rolls.values()
 }
 
+pub data UnknownRoll { name: Text }
+
+// Returns the file's own spelling of each of these names. It fails at the first that no roll has.
+pub fn exact_names(measured: [MeasuredRoll], names: [Text]) -> Set<Text> {
+  claim succeeds == every name in names {
+    any roll in measured { as_seen(roll.name) == as_seen(name) }
+  }
+
+  claim if succeeds {
+    every roll in measured {
+      result.has(roll.name) == any name in names { as_seen(roll.name) == as_seen(name) }
+    }
+  }
+
+  known = Set.of(measured.map(roll => as_seen(roll.name)))
+  for name in names {
+    if not known.has(as_seen(name)) { fail UnknownRoll { name } }
+  }
+
+  wanted = Set.of(names.map(as_seen))
+  Set.of(measured.map(roll => roll.name).filter(name => wanted.has(as_seen(name))))
+}
+
 pub fn MeasuredRoll.is_nearly_black(self) -> Bool {
   @readings.all(reading => reading.is_nearly_black())
 }
