@@ -29,6 +29,7 @@ data Options {
   swatch_tolerance: Tolerance?,  // a tighter limit for one roll's own swatches
   standard: Reading?,  // the reading of the buyer's approved swatch, under the same light
   standard_tolerance: Tolerance?,  // the most that a roll may differ from it, if not the tolerance
+  reserve: List<Text>,  // the whole name of a roll to keep out of the lots
   illuminant: Illuminant = :d65_10,  // the light and observer of the readings
 }
   where (swatch_tolerance else tolerance) <= tolerance, "--swatch-tolerance is above --tolerance",
@@ -41,10 +42,11 @@ Options is cli.Cli {
   swatch_tolerance as "--swatch-tolerance DELTA_E",
   standard as "--standard X,Y,Z",
   standard_tolerance as "--standard-tolerance DELTA_E",
+  reserve as "--reserve ROLL",
   illuminant as "--illuminant"
 }
 
-fn Options.terms(self) -> Terms {
+fn Options.terms(self, take reserved: Set<Text>) -> Terms {
   Terms {
     tolerance: @tolerance,
     swatch_tolerance: @swatch_tolerance else @tolerance,
@@ -53,6 +55,7 @@ fn Options.terms(self) -> Terms {
       color: cielab.convert([reading], @illuminant)[0],
       tolerance: @standard_tolerance else @tolerance,
     }),
+    reserved,
   }
 }
 
@@ -79,9 +82,10 @@ fn warn_of_nearly_black(measured: [MeasuredRoll], standard: Xyz?) {
 
 fn run(options: Options) -> Text {
   measured = read_rolls(options.file)
+  reserved = dye_run.exact_names(measured, options.reserve)
   warn_of_nearly_black(measured, options.standard)
   rolls = dye_run.with_colors(measured, options.illuminant)
-  report.text(sorter.sort_rolls(rolls, options.terms()), options.illuminant)
+  report.text(sorter.sort_rolls(rolls, options.terms(reserved)), options.illuminant)
 }
 
 fn complain(exit_code: u8, message: Str) -> u8 {
@@ -93,6 +97,7 @@ fn main() -> u8 {
   text = run(options) catch e {
     return match e {
       dye_run.BadInput(problem) => complain(1, problem.message)
+      dye_run.UnknownRoll(unknown) => complain(2, "--reserve: no roll is named \"{unknown.name}\"")
       io.Error(problem) => complain(2, "{problem}")
       cube_roots.WrongAnswer(wrong) => complain(4, "{wrong.message()}, so nothing was sorted")
     }
