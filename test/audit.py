@@ -60,7 +60,7 @@ def off_shade_reason(standard, swatches):
     return f"its swatch {at + 1} is {distances[at]:.2f} from the standard" + (ways and f": {ways}")
 
 
-def audit(path, tolerance, min_lot, sells_at_least, ceiling, standard=None, limit=None):
+def audit(path, tolerance, min_lot, sells_at_least, ceiling, standard=None, limit=None, reserve=()):
     yards, colors = {}, {}
     with open(path) as file:
         for row in csv.DictReader(file):
@@ -68,6 +68,7 @@ def audit(path, tolerance, min_lot, sells_at_least, ceiling, standard=None, limi
             colors.setdefault(row["roll"], []).append(lab(row))
 
     command = [os.environ["PROGRAM"], path, "-t", tolerance, "-m", str(min_lot)]
+    command += [f"--reserve={name}" for name in reserve]
     sums, too_far = {"Sellable": 0, "Left over": 0, "Held back": 0}, set()
     if standard:
         command += ["--standard", standard, "--standard-tolerance", limit]
@@ -91,6 +92,9 @@ def audit(path, tolerance, min_lot, sells_at_least, ceiling, standard=None, limi
         assert names == [name for name in yards if name in names], f"not in file order: {title}"
 
         for name, line in zip(names, lines):
+            assert line.endswith("  reserved") == (name in reserve), line
+            assert kind != "Sellable" or name not in reserve, line
+            line = line.removesuffix("  reserved")
             spread = worst(combinations(colors[name], 2))
             assert f" {yards[name]:,.2f} yd " in line, line
             assert (spread > Decimal(tolerance)) == (kind == "Held back"), line
@@ -148,3 +152,7 @@ audit(SAMPLES / "red-three-vats.csv", "1", 500, sells_at_least=3372.5, ceiling=3
       standard="21.037,12.715,5.515", limit="1.5")
 audit("large.csv", "1", 800, sells_at_least=64_000, ceiling=64_593,
       standard="20.5,12.5,5.5", limit="1.5")
+audit(SAMPLES / "navy-twill.csv", "1", 200, sells_at_least=476, ceiling=476,
+      reserve=["N02", "N06", "N08"])
+audit("large.csv", "1", 800, sells_at_least=42_500, ceiling=42_929,
+      standard="20.5,12.5,5.5", limit="1.5", reserve=[f"R{at}" for at in range(0, 1000, 3)])
