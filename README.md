@@ -3,7 +3,8 @@
 Groups dyed fabric rolls into lots that match closely enough to sell together. Give it each roll's
 length and XYZ swatch readings, the buyer's tolerance and the smallest lot that they'll take. It
 prints the lots, the worst match in each, the leftovers, and any rolls that are held back for being
-uneven. Given the buyer's standard, it also sets aside the rolls that are off shade.
+uneven. Given the buyer's standard, it also sets aside the rolls that are off shade. Rolls that
+aren't for sale can be reserved by name.
 
 ## Running it
 Build it with `stet build`, on Linux with a C compiler and the GNU C library. That writes tmp/main,
@@ -75,6 +76,7 @@ of too, so the warning changes neither the report nor the exit code.
 | `--swatch-tolerance` | The most that one roll's own swatches may differ. It's the tolerance, unless you set it lower |
 | `--standard` | The X,Y,Z of the buyer's approved swatch, under the same light as the rolls. Each is from 0 to 1000, and they can't all be zero |
 | `--standard-tolerance` | The most that a roll may differ from the standard. It's the tolerance, unless you set it lower or higher |
+| `--reserve` | The name of a roll to keep out of the lots. Give it once for each roll |
 | `--illuminant` | The light and observer of the readings: `d65-10` unless you choose another from `--help` |
 
 It exits with 1 for a mistake in the input, 2 for a wrong option or a file that can't be read, 3 if
@@ -122,6 +124,47 @@ distance. The last line speaks only of groupings that sell no off-shade roll.
 
 If the standard's Y is 1.1 or less, it's still used, with a warning that it's nearly black.
 
+## Reserving rolls
+If a roll is promised to someone else or kept for samples, name it with `--reserve`. It goes with
+the leftovers, so the total still agrees with the stock, and the lots are made from the other rolls.
+
+    $ tmp/main samples/navy-twill.csv -t 1 -m 200 --reserve N02 --reserve N06 --reserve N08
+    Tolerance: 1.00 between rolls, 1.00 within a roll (CIEDE2000, D65/10°)
+    Smallest lot: 200.00 yd
+
+    Lot 1: 3 rolls, 254.00 yd, worst match 0.44 between N05 and N07
+      N03  96.00 yd  L*  25.77  a*   2.89  b* -21.06
+      N05  80.00 yd  L*  25.90  a*   3.07  b* -21.32
+      N07  78.00 yd  L*  25.42  a*   3.05  b* -21.18
+
+    Lot 2: 3 rolls, 222.00 yd, worst match 0.82 between N01 and N10
+      N01  75.00 yd  L*  24.00  a*   2.91  b* -20.64
+      N04  52.50 yd  L*  24.11  a*   3.05  b* -20.78
+      N10  94.50 yd  L*  25.00  a*   2.96  b* -20.93
+
+    Left over: 3 rolls, 277.00 yd
+      N02  106.00 yd  L*  24.27  a*   2.99  b* -20.94  reserved
+      N06   78.50 yd  L*  23.81  a*   3.08  b* -20.57  reserved
+      N09   92.50 yd  L*  21.62  a*   3.14  b* -20.83
+
+    Held back: 1 roll, 84.50 yd
+      N08  84.50 yd  its swatches 1 and 3 differ by 1.29  reserved
+
+    Sellable   476.00 yd  in 6 rolls
+    Left over  277.00 yd  in 3 rolls
+    Held back   84.50 yd  in 1 roll
+    Total      837.50 yd  in 10 rolls
+    No grouping sells more.
+
+A reserved roll that's uneven or off shade is still listed and counted as that, with its reason, as
+N08 is here. The last line speaks only of groupings that sell no reserved roll.
+
+Each `--reserve` gives one whole name, even if it has a comma. Write one that starts with a dash as
+`--reserve=-A`. It may differ from the file's name only in ways that can't be seen, and not by case.
+Any other name exits with 2 and prints no report, though a mistake in the file is reported first:
+
+    shadelots: --reserve: no roll is named "n02"
+
 ## How it sorts
 Readings are converted to CIELAB with glibc's `cbrt`, which runs in a sandbox with no access to your
 files or the network. Two rolls match if every swatch of one is within tolerance of every swatch of
@@ -151,11 +194,15 @@ differences as given, and stop at the figures that the report is written from.
   no roll is off shade.
 - A roll's distance from the standard is its farthest swatch's, and the first counts in a tie. That
   the report shows this swatch and this distance is only tested.
+- No reserved roll is in a lot.
+- Looking up the names finds exactly the rolls whose names look the same, and fails exactly when one
+  of them matches no roll. Which names look the same, and that the rolls found are the ones that the
+  sorting is told to reserve, is only tested.
 - A lot's worst match is between two of its rolls, and no two match worse.
-- The ceiling is never too low: no grouping that meets the terms, and so sells no off-shade roll,
-  sells more than the lots do plus that figure. This covers setting rolls aside, splitting them into
-  families and solving the small ones, and relies on the last check below. The words "No grouping
-  sells more" are chosen exactly when the figure is 0.
+- The ceiling is never too low: no grouping that meets the terms, and so sells no off-shade or
+  reserved roll, sells more than the lots do plus that figure. This covers setting rolls aside,
+  splitting them into families and solving the small ones, and relies on the last check below. The
+  words "No grouping sells more" are chosen exactly when the figure is 0.
 - No roll that's read has a reading of 0, 0, 0. That the file is then refused, and that other
   readings are taken, is only tested.
 - Converting the readings keeps each roll's name, length and number of swatches.
@@ -178,6 +225,7 @@ report.
 - Reading and converting the standard, its warning, each lot's farthest distance, what's said of a
   held roll's distance, which way a swatch is off, and that a report with no standard has none of
   these.
+- That just the reserved rolls' rows say `reserved`, and the message about an unknown name.
 - Reading the options and the CSV, which includes that no line is lost and deciding which rows are
   one roll, the warnings about nearly black rolls, and printing the report. test/audit.py works out
   the colors again in Python, and audits the built program's reports on the samples and on 1,000
