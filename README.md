@@ -181,29 +181,28 @@ A run of 200 rolls with three swatches each takes under a second. One of 2,000 t
 seconds, and one of 5,000 about a minute.
 
 ## What's proved, checked and tested
-The proofs are about runs that finish. They start from the rolls that were read, take the color
-differences as given, and stop at the figures that the report is written from.
+The proofs cover the sorting, in runs that finish. Reading the file and the options, working out
+color differences and printing the report are only tested. So is deciding which names are the same:
+if one roll's rows are taken for two rolls, the rules below treat it as two.
 
-**Proved,** for any rolls and whatever the annealing finds:
-- Every roll is in exactly one place (a lot, the leftovers, off shade or on hold), and the yardage
+**Proved,** for any rolls and whatever the search finds:
+- Every roll is in exactly one place (a lot, the leftovers, off shade or held back), and the yardage
   adds up.
 - A roll is held back exactly when two of its swatches differ by more than the swatch tolerance, and
   its reason names two that do.
-- With a standard, every swatch of every roll in a lot or the leftovers is within the limit of it,
-  and each off-shade roll's reason names a swatch that isn't, with its true distance. Without one,
-  no roll is off shade.
+- With a standard, every swatch of every roll in a lot or the leftovers is within the standard's
+  tolerance. Each off-shade roll's reason names a swatch that isn't, with its true distance. Without
+  a standard, no roll is off shade.
 - A roll's distance from the standard is its farthest swatch's, and the first counts in a tie. That
-  the report shows this swatch and this distance is only tested.
-- No reserved roll is in a lot.
-- Looking up the names finds exactly the rolls whose names look the same, and fails exactly when one
-  of them matches no roll. Which names look the same, and that the rolls found are the ones that the
-  sorting is told to reserve, is only tested.
+  an off-shade roll's reason names this very swatch is only tested.
+- `--reserve` finds just the rolls that you name, and fails exactly when a name matches none. The
+  sorting puts no reserved roll in a lot. Passing the rolls from the first step to the second is only
+  tested.
 - A lot's worst match is between two of its rolls, and no two match worse.
-- The ceiling is never too low: no grouping that meets the terms, and so sells no off-shade or
-  reserved roll, sells more than the lots do plus that figure. This covers setting rolls aside,
-  splitting them into families and solving the small ones, and relies on the last check below. The
-  words "No grouping sells more" are chosen exactly when the figure is 0.
-- No roll that's read has a reading of 0, 0, 0. That the file is then refused, and that other
+- The report's last line never understates how much more could be sold, and says "No grouping sells
+  more" only when that's so. It speaks of groupings that meet the buyer's terms and sell no uneven,
+  off-shade or reserved roll. This relies on the last check below.
+- No roll is sorted with a swatch that reads 0, 0, 0. That such a file is refused, and that other
   readings are taken, is only tested.
 - Converting the readings keeps each roll's name, length and number of swatches.
 
@@ -211,13 +210,14 @@ differences as given, and stop at the figures that the report is written from.
 report.
 - Any two rolls in a lot are within tolerance, swatch against swatch, and no lot is too short.
 - Each cube root from C, when cubed, gives its number back to one part in 10^14, or for a number
-  that's all but 0, to within 10^-307. That the check is this tight is only tested.
-- The lots sell as much as the search counted when it worked out the ceiling.
+  that's all but 0, to within 10^-307. The check's own arithmetic is only tested.
+- The lots hold as many yards as the search counted when it worked out the last line.
 
 **Only tested:**
-- That the search's lots pass those checks, how much annealing sells, that the ceiling is no higher
-  than it needs to be, and that fewer lots are preferred. Small runs are compared with trying every
-  grouping, and some larger ones are built so that all of them can be sold.
+- That the search's lots pass those checks, how much is sold from a family of more than 16 rolls,
+  that the last line isn't more hopeful than it needs to be, and that fewer lots are preferred. Small
+  runs are compared with trying every grouping, and some larger ones are built so that all of them
+  can be sold.
 - The CIELAB and CIEDE2000 formulas, against published values, and that a difference is the same in
   both directions.
 - Each light's white, against its X and Z and against its chromaticity. All the published figures in
@@ -231,5 +231,5 @@ report.
   the colors again in Python, and audits the built program's reports on the samples and on 1,000
   rolls.
 
-The claims are in src/, beside the code that they're about, and the longer arguments for the ceiling
-are in src/rivals.stet and src/proofs/.
+The claims are in src/, beside the code that they're about, and the longer arguments for the last
+line are in src/rivals.stet and src/proofs/.
