@@ -868,3 +868,60 @@ test "a reserved roll is still warned of, but an unknown name gets no warning" w
       == refusal(2, `--reserve: no roll is named "Z"`)
   })
 }
+
+// One roll of 120 yd, whose swatches differ by 2.07, with a name for each of its rows.
+fn uneven_roll(first: Str, second: Str) -> Text {
+  "roll,yards,X,Y,Z\n{first},120,4.099,4.106,8.959\n{second},120,4.695,4.713,10.873\n"
+}
+
+test "a pasted hyphen or a blank Braille cell doesn't make another roll" with scenarios {
+  input = uneven_roll("N-1", "N\u{2011}1") + "N\u{2010}1\u{2800},120,4.099,4.106,8.959\n"
+  expected = """
+    Tolerance: 1.00 between rolls, 1.00 within a roll (CIEDE2000, D65/10°)
+    Smallest lot: 100.00 yd
+
+    Held back: 1 roll, 120.00 yd
+      N-1  120.00 yd  its swatches 1 and 2 differ by 2.07
+
+    Sellable     0.00 yd  in 0 rolls
+    Left over    0.00 yd  in 0 rolls
+    Held back  120.00 yd  in 1 roll
+    Total      120.00 yd  in 1 roll
+    No grouping sells more.
+
+    """
+  with_tool(() => {
+    expect run_command("- -t 1.00 -m 100.00", input) == CommandResult { stdout: expected }
+  })
+}
+
+test "any hyphen reserves all of a roll's rows" with scenarios {
+  input = """
+    roll,yards,X,Y,Z
+    N\u{2011}1,120,4.099,4.106,8.959
+    N-2,110,4.099,4.106,8.959
+    N-1,120,4.102,4.108,8.951
+
+    """
+  expected = """
+    Tolerance: 1.00 between rolls, 1.00 within a roll (CIEDE2000, D65/10°)
+    Smallest lot: 100.00 yd
+
+    Lot 1: 1 roll, 110.00 yd
+      N-2  110.00 yd  L*  24.02  a*   2.99  b* -18.42
+
+    Left over: 1 roll, 120.00 yd
+      N\u{2011}1  120.00 yd  L*  24.02  a*   3.00  b* -18.40  reserved
+
+    Sellable   110.00 yd  in 1 roll
+    Left over  120.00 yd  in 1 roll
+    Held back    0.00 yd  in 0 rolls
+    Total      230.00 yd  in 2 rolls
+    No grouping sells more.
+
+    """
+  with_tool(() => {
+    expect run_command("- -t 1 -m 100 --reserve N\u{2010}1", input)
+      == CommandResult { stdout: expected }
+  })
+}
