@@ -152,10 +152,13 @@ fn chars_that_are(property: Str) -> List<Char> {
   chars
 }
 
+// A blank Braille cell looks like a space, though Unicode doesn't call it one.
+fn spaces() -> List<Char> { chars_that_are("White_Space") + ['\u{2800}'] }
+
 // Other ways to type "Écru 1" that a person would take for the same roll.
 fn retypings() -> List<Text> {
   var names: List<Text> = ["éCRU 1", "E\u{301}cru 1", "Écru １", "Éｃｒｕ 1"]
-  for space in chars_that_are("White_Space") {
+  for space in spaces() {
     names.extend(["{space}Écru 1", "Écru{space}1", "Écru {space}1", "Écru 1{space}"])
   }
 
@@ -175,6 +178,37 @@ test "however a name is retyped, its roll is never counted twice" {
     for text in [two_rows("Écru 1", name), two_rows(name, "Écru 1")] {
       rolls = parse(text) catch _ { continue }
       expect rolls.size == 1 and rolls[0].readings.size == 2
+    }
+  }
+}
+
+type Taken = one_roll | refused | two_rolls
+
+// What a file makes of two names. It also checks that `--reserve` agrees.
+fn taken_as(first: Str, second: Str) -> Taken {
+  is_found = (exact_names(parse(two_rows(first, first)), [second]).size == 1) catch _ { false }
+  rolls = parse(two_rows(first, second)) catch e {
+    expect e.message == "roll {first} is also spelled {second}, on line 3" and not is_found
+    return :refused
+  }
+
+  expect is_found == (rolls.size == 1)
+  if rolls.size == 1 { :one_roll } else { :two_rolls }
+}
+
+const hyphens = "-\u{2010}\u{2011}"
+
+// After the five dashes come their raised, lowered, upright, small and full-width forms.
+const dashes = "\u{2012}\u{2013}\u{2014}\u{2015}\u{2212}"
+  + "\u{207b}\u{208b}\u{fe31}\u{fe32}\u{fe58}\u{fe63}\u{ff0d}"
+
+test "any two hyphens or gaps make one roll, and any other two dashes are refused" {
+  (gap, other_gap) = (each(" ", "\u{2800}"), each(" ", "\u{a0}", "\u{2800}"))
+  for dash in (hyphens + dashes).chars {
+    for other in (hyphens + dashes).chars {
+      look_alike = dash == other or [dash, other].all(char => hyphens.contains("{char}"))
+      expect taken_as("Vat{gap}N{dash}1", "Vat{other_gap}N{other}1")
+        == if look_alike { :one_roll } else { :refused }
     }
   }
 }
@@ -209,7 +243,7 @@ test "what can't be seen may be in the file's name, or in the one that's looked 
 }
 
 test "a name needs something that can be seen" {
-  for char in chars_that_are("White_Space") + chars_that_are("Default_Ignorable_Code_Point") {
+  for char in spaces() + chars_that_are("Default_Ignorable_Code_Point") {
     expected = if char is '\n' | '\r' {
       line_break_on(3)
     } else {
