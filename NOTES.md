@@ -42,8 +42,9 @@
 - A roll's rows needn't be together. Its first gives its length, and later ones repeat that or leave
   it blank. Two lengths for one roll are refused.
 - Names that differ only in ways that can't be seen, such as by a zero-width or no-break space, are
-  one roll, which is shown as its first row has it. Two that differ only in case, in the number of
-  spaces between words, or in a letter's form, such as full width, are refused.
+  one roll, which is shown as its first row has it. U+2010 and U+2011 count as a plain hyphen, and
+  U+2800 as a space. Two that differ only in case, in the number of spaces between words, in the kind
+  of dash, or in a letter's form, such as full width, are refused.
 - Names in different alphabets are different rolls, even if they look alike.
 - Any mistake in the file stops the whole run, and so does a file with no rolls.
 - A roll with one swatch is never held back. A roll's swatches are numbered from 1, in file order.

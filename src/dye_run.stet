@@ -19,12 +19,21 @@ type Name = Text
   where not as_seen(it).is_empty(), "can't be blank",
     not it.chars.any(char => char.is_unsafe_to_print()), "can't have control characters"
 
+const blank_braille_cell: Char = '\u{2800}'
+
+fn is_hyphen(char: Char) -> Bool { char is '-' | '\u{2010}' | '\u{2011}' }
+
+// These are longer than a hyphen. The last is a minus sign.
+fn is_dash(char: Char) -> Bool { char is '\u{2012}'..='\u{2015}' | '\u{2212}' }
+
 // A name as it looks on a screen. Pasting can leave characters in one that nobody can see.
 fn as_seen(name: Str) -> Text {
   var seen = ""
   for char in name.chars {
-    if char.is_space() {
+    if char.is_space() or char == blank_braille_cell {
       seen.push(' ')
+    } else if is_hyphen(char) {
+      seen.push('-')
     } else if not unicode.is_default_ignorable(char) {
       seen.push_char(char)
     }
@@ -34,9 +43,15 @@ fn as_seen(name: Str) -> Text {
 }
 
 // Names with one key might be meant for one roll. They can differ in case, in how many spaces are
-// between words, or in the form of a letter, as a full-width one does.
+// between words, in the kind of dash, or in the form of a letter, as a full-width one does.
 fn key_of(name: Str) -> Text {
-  unicode.name_key(unicode.words(unicode.nfkc(as_seen(name))).join(" "))
+  plain = unicode.name_key(unicode.words(unicode.nfkc(as_seen(name))).join(" "))
+  var key = ""
+  for char in plain.chars {
+    key.push_char(if is_dash(char) { '-' } else { char })
+  }
+
+  key
 }
 
 data Row { roll: Name, yards: Length?, x: Tristimulus, y: Tristimulus, z: Tristimulus }
