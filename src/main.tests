@@ -925,3 +925,53 @@ test "any hyphen reserves all of a roll's rows" with scenarios {
       == CommandResult { stdout: expected }
   })
 }
+
+test "a name that's typed two ways is refused" with scenarios {
+  mixed = """
+    roll,yards,X,Y,Z
+    N-007,120,4.099,4.106,8.959
+    N-8,60,4.099,4.106,8.959
+    N \u{2013} 7,120,4.695,4.713,10.873
+
+    """
+  (input, message) = each(
+    (uneven_roll("N1", "N 1"), "roll N1 is also spelled N 1, on line 3"),
+    (uneven_roll("007", "7"), "roll 007 is also spelled 7, on line 3"),
+    (mixed, "roll N-007 is also spelled N \u{2013} 7, on line 4"),
+  )
+  with_tool(() => {
+    expect run_command("- -t 1 -m 100", input) == refusal(1, message)
+  })
+}
+
+test "names that are only alike are different rolls" with scenarios {
+  others = ["11 2", "N1", "N-1", "N10", "N11", "N101", "Total 2", "Summer", "Ж"]
+  input = "roll,yards,X,Y,Z\n1 12,50.00,4.102,4.108,8.951\n"
+    + others.map(name => "{name},50.00,4.099,4.106,8.959\n").join("")
+  expected = """
+    Tolerance: 1.00 between rolls, 1.00 within a roll (CIEDE2000, D65/10°)
+    Smallest lot: 100.00 yd
+
+    Lot 1: 10 rolls, 500.00 yd, worst match 0.04 between 1 12 and 11 2
+      1 12     50.00 yd  L*  24.03  a*   3.01  b* -18.38
+      11 2     50.00 yd  L*  24.02  a*   2.99  b* -18.42
+      N1       50.00 yd  L*  24.02  a*   2.99  b* -18.42
+      N-1      50.00 yd  L*  24.02  a*   2.99  b* -18.42
+      N10      50.00 yd  L*  24.02  a*   2.99  b* -18.42
+      N11      50.00 yd  L*  24.02  a*   2.99  b* -18.42
+      N101     50.00 yd  L*  24.02  a*   2.99  b* -18.42
+      Total 2  50.00 yd  L*  24.02  a*   2.99  b* -18.42
+      Summer   50.00 yd  L*  24.02  a*   2.99  b* -18.42
+      Ж        50.00 yd  L*  24.02  a*   2.99  b* -18.42
+
+    Sellable   500.00 yd  in 10 rolls
+    Left over    0.00 yd  in 0 rolls
+    Held back    0.00 yd  in 0 rolls
+    Total      500.00 yd  in 10 rolls
+    No grouping sells more.
+
+    """
+  with_tool(() => {
+    expect run_command("- -t 1.00 -m 100.00", input) == CommandResult { stdout: expected }
+  })
+}
