@@ -1,3 +1,5 @@
+import random
+
 const header = "roll,yards,X,Y,Z\n"
 
 fn problem_with(text: Str) -> Text {
@@ -157,7 +159,15 @@ fn spaces() -> List<Char> { chars_that_are("White_Space") + ['\u{2800}'] }
 
 // Other ways to type "Écru 1" that a person would take for the same roll.
 fn retypings() -> List<Text> {
-  var names: List<Text> = ["éCRU 1", "E\u{301}cru 1", "Écru １", "Éｃｒｕ 1"]
+  var names: List<Text> = [
+    "éCRU 1",
+    "E\u{301}cru 1",
+    "Écru １",
+    "Éｃｒｕ 1",
+    "Écru1",
+    "Écru 01",
+    "Éc ru 1",
+  ]
   for space in spaces() {
     names.extend(["{space}Écru 1", "Écru{space}1", "Écru {space}1", "Écru 1{space}"])
   }
@@ -213,8 +223,72 @@ test "any two hyphens or gaps make one roll, and any other two dashes are refuse
   }
 }
 
+// What names are made of, however they're typed. The last two numbers are an Arabic 0 and 1.
+type Part = letter(Text) | dash | number(Text)
+
+const parts: List<Part> = [
+  :letter("n"),
+  :letter("é"),
+  :dash,
+  :number("0"),
+  :number("1"),
+  :number("10"),
+  :number("11"),
+  :number("101"),
+  :number("\u{660}"),
+  :number("\u{661}"),
+]
+
+// Types a name with its gaps, case, dashes and leading zeros chosen by chance.
+fn typed(name: [Part], edit rng: random.Rng) -> Text {
+  any_dash = (hyphens + dashes).char_list()
+  var text = ""
+  for at, part in name {
+    if at > 0 {
+      fewest = if name[at - 1] is :number(_) and part is :number(_) { 1 } else { 0 }
+      gap = if rng.chance(0.5) { " " } else { "\u{2800}\u{200b}" }
+      text.add(gap.repeat(rng.between(fewest, 2)))
+    }
+
+    match part {
+      :letter(letter) => text.add(if rng.chance(0.5) { unicode.upper(letter) } else { letter })
+      :dash => text.push_char(any_dash[rng.below(any_dash.size)])
+      :number(digits) =>
+        text.add(["0", "０", "\u{660}"][rng.below(3)].repeat(rng.below(3)) + digits)
+    }
+  }
+
+  text
+}
+
+test "names are two rolls exactly when their letters, dashes or numbers differ" (seed: u32) {
+  var rng = random.new(seed), names = List<List<Part>>()
+  for _ in 0..12 {
+    var name = List.filled_by(1 + rng.below(3), _ => parts[rng.below(parts.size)])
+    if name.all(part => part is :dash) { name.push(:letter("n")) }
+    names.push(name)
+  }
+
+  for first in names {
+    for second in names {
+      (one, other) = (typed(first, edit rng), typed(second, edit rng))
+      expect (taken_as(one, other) == :two_rolls) == (first != second)
+    }
+  }
+}
+
+test "a gap between digits counts, and so does a zero that doesn't lead other digits" {
+  (first, second) = each(("1 2", "12"), ("0 7", "07"), ("1 02", "102"), ("N0", "N"), ("10", "1"))
+  expect taken_as(first, second) == :two_rolls
+}
+
+test "no other gap or zero does" {
+  (first, second) = each(("1 02", "1  2"), ("00", "0"), ("1.05", "1.5"), ("É", "E \u{301}"))
+  expect taken_as(first, second) == :refused
+}
+
 test "names that read differently are different rolls" {
-  name = each("Ecru 1", "Écru1", "Écru-1", "Écru 01", "Écru 11", "Éc ru 1", "生成 1")
+  name = each("Ecru 1", "Écru-1", "Écru 11", "生成 1")
   expect parse(two_rows("Écru 1", name)).map(roll => roll.name) == ["Écru 1", name]
 }
 
