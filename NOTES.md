@@ -24,6 +24,8 @@
 11. Without a standard, no roll is off shade, and the report says nothing of either.
 12. No reserved roll is in a lot.
 13. Without `--reserve`, no roll is reserved, and the report says nothing of it.
+14. Rows whose names differ only in what can't be seen, or in case, letters' forms, dashes, spaces
+    or leading zeros, are one roll, or the file is refused. A gap between two digits still counts.
 
 ## Other rules
 - Two rolls are compared by their worst pair of swatches, one from each, since any part of one may
@@ -43,8 +45,10 @@
   it blank. Two lengths for one roll are refused.
 - Names that differ only in ways that can't be seen, such as by a zero-width or no-break space, are
   one roll, which is shown as its first row has it. U+2010 and U+2011 count as a plain hyphen, and
-  U+2800 as a space. Two that differ only in case, in the number of spaces between words, in the kind
-  of dash, or in a letter's form, such as full width, are refused.
+  U+2800 as a space. Two that differ only in case, in spaces, in leading zeros, in the kind of dash,
+  or in a letter's form, such as full width, are refused.
+- A number's last digit is never a leading zero, so `N0` and `N` are two rolls. A run of digits may
+  be in any script, and starts again after a point, so `1.05` beside `1.5` is refused.
 - Names in different alphabets are different rolls, even if they look alike.
 - Any mistake in the file stops the whole run, and so does a file with no rolls.
 - A roll with one swatch is never held back. A roll's swatches are numbered from 1, in file order.

@@ -42,16 +42,28 @@ fn as_seen(name: Str) -> Text {
   unicode.nfc(seen.trim())
 }
 
-// Names with one key might be meant for one roll. They can differ in case, in how many spaces are
-// between words, in the kind of dash, or in the form of a letter, as a full-width one does.
+// A name without its case, or its letters' forms, such as full width.
+fn folded(name: Str) -> Text { unicode.name_key(unicode.nfkc(as_seen(name))) }
+
+// Names with one key might be meant for one roll. A key is folded, and has one kind of dash and no
+// leading zeros. Its only spaces are one before each number, which keeps "1 12" apart from "11 2".
 fn key_of(name: Str) -> Text {
-  plain = unicode.name_key(unicode.words(unicode.nfkc(as_seen(name))).join(" "))
-  var key = ""
-  for char in plain.chars {
-    key.push_char(if is_dash(char) { '-' } else { char })
+  chars = folded(name).char_list()
+  var key = "", is_in_number = false
+  for at, char in chars {
+    if unicode.is_digit(char) and not is_in_number {
+      has_more_digits = chars.get(at + 1) is some(next) and unicode.is_digit(next)
+      if unicode.digit_value(char) == 0 and has_more_digits { continue }
+      key.push(' ')
+    }
+
+    is_in_number = unicode.is_digit(char)
+    if char != ' ' {
+      key.push_char(if is_dash(char) { '-' } else { char })
+    }
   }
 
-  key
+  unicode.nfc(key)  // A space may have stood between a letter and its accent.
 }
 
 data Row { roll: Name, yards: Length?, x: Tristimulus, y: Tristimulus, z: Tristimulus }
