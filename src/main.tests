@@ -975,3 +975,10 @@ test "names that are only alike are different rolls" with scenarios {
     expect run_command("- -t 1.00 -m 100.00", input) == CommandResult { stdout: expected }
   })
 }
+
+test "a ditto mark isn't sold as a roll" with scenarios {
+  with_tool(() => {
+    expect run_command("- -t 1 -m 100", input: uneven_roll("N1", `""""`))
+      == refusal(1, `the roll name " has no letter or digit, on line 3`)
+  })
+}
