@@ -13,6 +13,9 @@ pub type MeasuredRoll {
   // Every swatch reflected some light, so no roll is sorted on a reading that failed.
   claim every reading in @readings { reading.x > 0.0 or reading.y > 0.0 or reading.z > 0.0 }
 
+  // A mark that stands for the row above is never taken for another roll.
+  claim has_letter_or_digit(@name)
+
 pub data BadInput { message: Text }
 
 type Name = Text
@@ -64,6 +67,15 @@ fn key_of(name: Str) -> Text {
   }
 
   unicode.nfc(key)  // A space may have stood between a letter and its accent.
+}
+
+// Unicode's modifier letters aren't enough, since some are ditto marks, as U+02BA and 々 are.
+fn has_letter_or_digit(name: Str) -> Bool {
+  folded(name).chars.any(char => match unicode.category(char) {
+    :decimal_number | :letter_number | :other_number => true
+    :modifier_letter => false
+    else => unicode.is_letter(char)
+  })
 }
 
 data Row { roll: Name, yards: Length?, x: Tristimulus, y: Tristimulus, z: Tristimulus }

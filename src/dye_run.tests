@@ -328,6 +328,22 @@ test "a name needs something that can be seen" {
   }
 }
 
+fn problem_with_name(name: Str) -> Text { problem_with(two_rows("A", name.replace(`"`, `""`))) }
+
+test "marks alone aren't a name, but they are with a letter or digit of any alphabet" {
+  lookalikes = "\u{2b9}\u{2ba}\u{2dd}\u{2ee}\u{30b}々ゝヽー`´^=+~|↑⬆"
+  for mark in chars_that_are("Punctuation") + lookalikes.char_list() {
+    // U+3164 is a letter that can't be seen.
+    for name in ["{mark}", "{mark} {mark}", "-{mark}\u{3164}"] {
+      expect problem_with_name(name) == "the roll name {name} has no letter or digit, on line 3"
+    }
+
+    for letter in "z7Жλ生ひبक٣〇Ⅷ①".chars {
+      expect problem_with_name("{mark}{letter}") == "accepted"
+    }
+  }
+}
+
 test "a row is only ignored if all of it is empty" {
   expect problem_with("note,{header}torn,,,,,") == "roll: can't be blank, on line 2"
   expect parse("note,{header},A,50,1,2,3") == parse(header + "A,50,1,2,3")
