@@ -26,6 +26,7 @@
 13. Without `--reserve`, no roll is reserved, and the report says nothing of it.
 14. Rows whose names differ only in what can't be seen, or in case, letters' forms, dashes, spaces
     or leading zeros, are one roll, or the file is refused. A gap between two digits still counts.
+15. No ditto mark, or other name with no letter or digit, is a roll in a report.
 
 ## Other rules
 - Two rolls are compared by their worst pair of swatches, one from each, since any part of one may
@@ -50,6 +51,8 @@
 - A number's last digit is never a leading zero, so `N0` and `N` are two rolls. A run of digits may
   be in any script, and starts again after a point, so `1.05` beside `1.5` is refused.
 - Names in different alphabets are different rolls, even if they look alike.
+- Any numeral, such as Ⅷ, will do as a name's letter or digit. One of Unicode's modifier letters
+  won't, since some of them, such as U+02BA and 々, are ditto marks.
 - Any mistake in the file stops the whole run, and so does a file with no rolls.
 - A roll with one swatch is never held back. A roll's swatches are numbered from 1, in file order.
 - Among groupings that sell the same, fewer lots are preferred, though in a family of more than 16

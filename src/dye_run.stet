@@ -110,6 +110,10 @@ fn Tally.add(edit self, row: Row, line: Int) {
     return
   }
 
+  if not has_letter_or_digit(name) {
+    fail bad_line(line, "the roll name {name} has no letter or digit")
+  }
+
   yards = row.yards else fail bad_line(line, "the first row of roll {name} needs its yards")
 
   // Every later sum of lengths is part of this one, so none of them can overflow.
