@@ -982,3 +982,19 @@ test "a ditto mark isn't sold as a roll" with scenarios {
       == refusal(1, `the roll name " has no letter or digit, on line 3`)
   })
 }
+
+test "nor is a row of totals" with scenarios {
+  summed = """
+    roll,yards,X,Y,Z
+    N1,60,4.099,4.106,8.959
+    N2,60,4.102,4.108,8.951
+    TOTAL:,120,4.1,4.107,8.955
+
+    """
+  with_tool(() => {
+    expect run_command("- -t 1 -m 100", input: uneven_roll("N-1", "Total"))
+      == refusal(1, "Total is a total or an average, not a roll, on line 3")
+    expect run_command("- -t 1 -m 200", input: summed)
+      == refusal(1, "TOTAL: is a total or an average, not a roll, on line 4")
+  })
+}
