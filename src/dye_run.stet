@@ -16,6 +16,9 @@ pub type MeasuredRoll {
   // A mark that stands for the row above is never taken for another roll.
   claim has_letter_or_digit(@name)
 
+  // Nor is a row that sums up the others.
+  claim not is_summary(@name)
+
 pub data BadInput { message: Text }
 
 type Name = Text
@@ -76,6 +79,14 @@ fn has_letter_or_digit(name: Str) -> Bool {
     :modifier_letter => false
     else => unicode.is_letter(char)
   })
+}
+
+const summary_words: List<Text> = [
+  "total", "totals", "subtotal", "grand total", "sum", "average", "avg", "mean",
+]
+
+fn is_summary(name: Str) -> Bool {
+  summary_words.has(unicode.words(folded(name).trim_suffix(":")).join(" "))
 }
 
 data Row { roll: Name, yards: Length?, x: Tristimulus, y: Tristimulus, z: Tristimulus }

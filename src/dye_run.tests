@@ -344,6 +344,31 @@ test "marks alone aren't a name, but they are with a letter or digit of any alph
   }
 }
 
+test "a word for a total is refused however it's typed, but only as a whole name" {
+  word = each("Total", "Totals", "Subtotal", "Grand Total", "Sum", "Average", "Avg", "Mean")
+  spellings: List<Text> = [
+    word,
+    word.lower_ascii(),
+    word.upper_ascii(),
+    "\u{feff}{word[..1]}\u{ad}{word[1..]}",
+    word.replace(" ", "\u{a0}\u{2800}").replace("a", "ａ"),
+  ]
+  for spelling in spellings {
+    for ending in ["", ":", " :", "：", "\u{2800}", "\u{200b}:\u{2800}"] {
+      expect problem_with_name(spelling + ending)
+        == "{spelling}{ending} is a total or an average, not a roll, on line 3"
+    }
+
+    for name in ["{spelling} 2", "{spelling}:2", "{spelling}mer", "N {spelling}"] {
+      expect problem_with_name(name) == "accepted"
+    }
+  }
+}
+
+test "other words for a total are rolls" {
+  expect problem_with_name(each("Sub-total", "Sub total", "Sums", "Grand", "Gesamt")) == "accepted"
+}
+
 test "a row is only ignored if all of it is empty" {
   expect problem_with("note,{header}torn,,,,,") == "roll: can't be blank, on line 2"
   expect parse("note,{header},A,50,1,2,3") == parse(header + "A,50,1,2,3")
