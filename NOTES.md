@@ -26,7 +26,8 @@
 13. Without `--reserve`, no roll is reserved, and the report says nothing of it.
 14. Rows whose names differ only in what can't be seen, or in case, letters' forms, dashes, spaces
     or leading zeros, are one roll, or the file is refused. A gap between two digits still counts.
-15. No ditto mark, or other name with no letter or digit, is a roll in a report.
+15. No ditto mark, or other name with no letter or digit, is a roll in a report. Nor is any of the
+    words for a total that README.md lists.
 
 ## Other rules
 - Two rolls are compared by their worst pair of swatches, one from each, since any part of one may
@@ -53,6 +54,8 @@
 - Names in different alphabets are different rolls, even if they look alike.
 - Any numeral, such as Ⅷ, will do as a name's letter or digit. One of Unicode's modifier letters
   won't, since some of them, such as U+02BA and 々, are ditto marks.
+- A word for a total is refused in full width too, and with more spaces between its words or before
+  its colon. `Sub total` and `Sub-total` are other words, so they're rolls.
 - Any mistake in the file stops the whole run, and so does a file with no rolls.
 - A roll with one swatch is never held back. A roll's swatches are numbered from 1, in file order.
 - Among groupings that sell the same, fewer lots are preferred, though in a family of more than 16

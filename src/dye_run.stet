@@ -125,6 +125,10 @@ fn Tally.add(edit self, row: Row, line: Int) {
     fail bad_line(line, "the roll name {name} has no letter or digit")
   }
 
+  if is_summary(name) {
+    fail bad_line(line, "{name} is a total or an average, not a roll")
+  }
+
   yards = row.yards else fail bad_line(line, "the first row of roll {name} needs its yards")
 
   // Every later sum of lengths is part of this one, so none of them can overflow.
