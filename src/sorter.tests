@@ -1,3 +1,4 @@
+import random
 import ./ciede2000 { DeltaE, difference }
 import ./graphs { best_of_all }
 import ./helpers { gray, gray_standard }
@@ -40,6 +41,20 @@ test "a long lot is split if that sells a roll that would be left over" {
     + [gray("light", 100, [50.7]), gray("dark", 100, [49.3])]
   plan = sort_rolls(rolls, Terms { ..terms, min_lot: 1_600 }).plan
   expect plan.lots.map(lot => lot.rolls.size) == [16, 16]
+}
+
+test "shades that make two long lots are all sold, in any order" {
+  (counts, gap, min_lot) = each(([3, 12, 11, 3, 0], 0.8, 1_400), ([4, 24, 13, 16, 5], 0.45, 2_500))
+  var rolls = List<Roll>(), rng = random.new(0)
+  for shade, count in counts {
+    for _ in 0..count {
+      rolls.push(gray("R{rolls.size}", 100, [50.0 + gap * F64(shade)]))
+    }
+  }
+
+  for _ in 0..each(0..8) { rng.shuffle(edit rolls) }
+  plan = sort_rolls(rolls, Terms { ..terms, min_lot: Yards(min_lot) }).plan
+  expect plan.lots.sum(lot => lot.rolls.size) == rolls.size
 }
 
 fn all_within(first: Roll, second: Roll, limit: DeltaE) -> Bool {

@@ -139,10 +139,23 @@ def write_large_run(path, count):
                 file.write(f"R{number},{yards},{x:.3f},{y:.3f},{z:.3f}\n")
 
 
+def in_many_orders(path):
+    yield path
+    header, *rows = path.read_text().splitlines()
+    for seed in range(7):
+        random.Random(seed).shuffle(rows)
+        Path("shuffled.csv").write_text("\n".join([header, *rows]))
+        yield "shuffled.csv"
+
+
 # These figures are from the program itself. They show if its search or its ceiling changes.
 audit(SAMPLES / "navy-twill.csv", "1", 200, sells_at_least=660.5, ceiling=660.5)
 audit(SAMPLES / "khaki-drift.csv", "0.8", 350, sells_at_least=1874.5, ceiling=1874.5)
 audit(SAMPLES / "red-three-vats.csv", "1", 500, sells_at_least=4200, ceiling=4246)
+for path in in_many_orders(SAMPLES / "khaki-drift.csv"):
+    audit(path, "1.2", 700, sells_at_least=778.5, ceiling=1351)
+for path in in_many_orders(SAMPLES / "red-three-vats.csv"):
+    audit(path, "1.8", 1450, sells_at_least=4427, ceiling=4683.5)
 write_large_run("large.csv", 1000)
 audit("large.csv", "1", 800, sells_at_least=79_000, ceiling=79_519)
 audit("large.csv", "1", 8000, sells_at_least=34_000, ceiling=55_794)
