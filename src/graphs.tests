@@ -93,3 +93,26 @@ pub fn off_shade_graph(seed: Int, lot_count: Size, lot_size: Size) -> Graph {
     first % lot_count == second % lot_count or second >= off_shade
   })
 }
+
+// A roll in a run whose shades lie along a line.
+pub data Shaded { shade: Int, length: Int }
+
+// A model for runs too large for `best_of_all`. It puts the rolls in order of shade, and returns
+// the most that's sold by cutting that row into lots. If they're all one length, nothing sells
+// more.
+pub fn best_of_cuts(rolls: [Shaded], reach: Int, min_lot: Int) -> Int {
+  row = rolls.sorted_by(roll => roll.shade)
+  var bests: List<Int> = [0]
+  for last in 0..row.size {
+    var best = bests[last], length = 0
+    for first in reverse 0..=last {
+      if row[last].shade - row[first].shade > reach { break }
+      length += row[first].length
+      if length >= min_lot { best = max(best, bests[first] + length) }
+    }
+
+    bests.push(best)
+  }
+
+  bests[row.size]
+}

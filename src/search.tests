@@ -1,5 +1,7 @@
+import random
 import ./graphs {
-  best_of_all, every_lot, every_roll, off_shade_graph, random_graph, scattered_graph, sold_by,
+  Shaded, best_of_all, best_of_cuts, every_lot, every_roll, off_shade_graph, random_graph,
+  scattered_graph, sold_by,
 }
 
 test "small runs get the best grouping there is" (seed: u32, size: u8, percent: u8, min_lot: u8) {
@@ -70,6 +72,30 @@ test "many rolls that all match make one lot" {
 test "a run that can all be sold is, however many rolls a lot takes" {
   graph = off_shade_graph(each(0..3), each(2, 3, 4), each(8, 20, 35, 55))
   expect sold_by(graph, find_lots(graph, every_roll(graph)).lots) == graph.lengths.sum()
+}
+
+test "a run of a few long lots sells as much as cutting it by shade, in any order" {
+  var rng = random.new(each(0..30)), rolls = List<Shaded>()
+  is_one_length = each(true, false)
+  for shade in 0..rng.between(4, 7) {
+    for _ in 0..rng.between(2, 16) {
+      rolls.push(Shaded { shade, length: if is_one_length { 100 } else { rng.between(40, 120) } })
+    }
+  }
+
+  rng.shuffle(edit rolls)
+  reach = rng.between(1, 2)
+
+  // The run is hardest when its lots have little to spare.
+  var min_lot = 100 * rng.between(8, 16)
+  best = best_of_cuts(rolls, reach, min_lot)
+  while best > 0 and best_of_cuts(rolls, reach, min_lot + 50) == best { min_lot += 50 }
+
+  graph = Graph(rolls.map(roll => roll.length), min_lot, (first, second) => {
+    (rolls[first].shade - rolls[second].shade).abs() <= reach
+  })
+
+  expect sold_by(graph, find_lots(graph, every_roll(graph)).lots) is some(sold) and sold >= best
 }
 
 test "polishing makes a lot of leftovers that add up to one" {
