@@ -45,7 +45,7 @@ fn Grouping.new(graph: Graph, seed: Int) -> Grouping {
   }
 }
 
-fn sellable(length: Int, min_lot: Int) -> Int {
+pub fn sellable(length: Int, min_lot: Int) -> Int {
   if length >= min_lot { length } else { 0 }
 }
 

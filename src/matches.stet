@@ -96,6 +96,10 @@ pub fn Graph.fits(self, roll: Size, group: [Size]) -> Bool {
   group.all(member => @matches[roll].has(member))
 }
 
+pub fn Graph.left_over_by(self, lots: [Group]) -> BitSet {
+  BitSet.of(lots.flat_map(lot => lot)).complement(@size())
+}
+
 // Returns the graph of just these rolls, which are numbered by their places in `rolls`.
 pub fn Graph.part(self, rolls: [Size]) -> Graph {
   claim result.size() == rolls.size and result.min_lot == @min_lot

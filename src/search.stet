@@ -97,7 +97,7 @@ fn without_hopeless(graph: Graph, take rolls: BitSet) -> BitSet {
 
 // Makes the improvements that a dyer would spot, and that a random search can miss.
 fn polished(graph: Graph, take lots: List<Group>) -> List<Group> {
-  var leftovers = BitSet.of(lots.flat_map(lot => lot)).complement(graph.size())
+  var leftovers = graph.left_over_by(lots)
   for roll in leftovers.list() {
     if leftovers.has(roll) and lot_around(graph, roll, leftovers) is :found(lot) {
       leftovers.remove_all(BitSet.of(lot))
