@@ -28,6 +28,8 @@
     or leading zeros, are one roll, or the file is refused. A gap between two digits still counts.
 15. No ditto mark, or other name with no letter or digit, is a roll in a report. Nor is any of the
     words for a total that README.md lists.
+16. A file that's still read as the same rolls sells no fewer yards than it used to. So annealing,
+    whose lots depend on its exact steps, stays as it is, and other searches only improve on it.
 
 ## Other rules
 - Two rolls are compared by their worst pair of swatches, one from each, since any part of one may

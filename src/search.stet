@@ -7,6 +7,7 @@ import ./annealing
 import ./exhaustive
 import ./lot_finder { lot_around }
 import ./matches { Graph, Group }
+import ./reshaping
 import ./rivals {
   Rival, is_allowed, is_made_from, is_sold, length_if, lot_length, lot_of, total_sold,
 }
@@ -30,6 +31,7 @@ pub fn find_lots(
 
   hopeful = without_hopeless(graph, available)
   spec among = hopeful
+  hopeful_count = hopeful.count()
   families = graph.families(hopeful)
   var lots = List<Group>(), shortfall = 0
   for number, family in families {
@@ -45,7 +47,8 @@ pub fn find_lots(
     found = if is_exact {
       exhaustive.best_lots(part)
     } else {
-      polished(part, annealing.good_lots(part))
+      annealed = polished(part, annealing.good_lots(part))
+      improved(part, annealed, family.size * reshaping_work_per_roll(hopeful_count))
     }
 
     if not is_exact {
@@ -93,6 +96,22 @@ fn without_hopeless(graph: Graph, take rolls: BitSet) -> BitSet {
   }
 
   rolls
+}
+
+// A run's rolls share about a quarter of a second's work. A small run needs less than that, and a
+// large one gets more, though still less than it takes to anneal.
+fn reshaping_work_per_roll(roll_count: Size) -> Int {
+  (15_000_000 / roll_count).clamp(8_000, 150_000)
+}
+
+// Reshaping only follows annealing, and never replaces it, so it can't cost any run a yard.
+fn improved(graph: Graph, lots: List<Group>, budget: Int) -> List<Group> {
+  claim result == lots or graph.exact_total(result) > graph.exact_total(lots)
+
+  reshaped = reshaping.better_lots(graph, lots, budget) else return lots
+  better = polished(graph, reshaped)
+  gain = better.sum(lot => graph.length_of(lot)) - lots.sum(lot => graph.length_of(lot))
+  if gain > 0 { better } else { lots }
 }
 
 // Makes the improvements that a dyer would spot, and that a random search can miss.

@@ -98,6 +98,14 @@ test "a run of a few long lots sells as much as cutting it by shade, in any orde
   expect sold_by(graph, find_lots(graph, every_roll(graph)).lots) is some(sold) and sold >= best
 }
 
+// These are what annealing and polishing find without reshaping.
+test "a large run never sells less than it used to" {
+  (min_lot, before) =
+    each((400, 11_707), (800, 11_129), (1_000, 10_009), (1_200, 9_514), (1_500, 7_669))
+  graph = scattered_graph(min_lot, 150, 1.3, min_lot)
+  expect sold_by(graph, find_lots(graph, every_roll(graph)).lots) is some(sold) and sold >= before
+}
+
 test "polishing makes a lot of leftovers that add up to one" {
   graph = Graph([100, 60, 40], 100, (first, _) => first == 1)
   expect polished(graph, [[0]]) == [[0], [1, 2]]
