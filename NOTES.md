@@ -1,10 +1,7 @@
 # Notes
 
 ## Open questions
-- Should a reserved roll that's uneven or off shade go with the leftovers? The ticket for
-  `--reserve` puts every reserved roll there, but that would break rules 4 and 10, which it doesn't
-  name, and would hide what's wrong with a roll that may be promised to someone. So for now such a
-  roll is listed and counted as held back or off shade, with its reason and then `reserved`.
+None.
 
 ## Rules that must always hold
 1. Any two rolls in a lot match within the buyer's tolerance, swatch against swatch.
@@ -68,11 +65,11 @@
   rounded up, the first counts. A distance that equals the limit is within it.
 - An uneven roll is held back whatever its distance, which its reason adds if it's beyond the limit.
 - The way that a swatch is off is its L\*, a\* and b\* less the standard's, each then rounded to the
-  nearest hundredth, with a half going away from zero. Any that rounds to 0.00 is left out.
+  nearest hundredth, with an exact half going either way. Any that rounds to 0.00 is left out.
 - A row's distance from the standard follows exactly two spaces, even if the rows then don't line up.
 - The warning of a nearly black standard comes after any other. A file that's refused gets none.
-- A reserved roll is left over, unless it's uneven or off shade. Wherever it is, its row ends with
-  exactly two spaces and `reserved`.
+- A reserved roll is left over, unless it's uneven or off shade, when it stays there with its
+  reason. Wherever it is, its row ends with exactly two spaces and `reserved`.
 - Each `--reserve` gives one whole name, and repeating one changes nothing. It may differ from the
   file's only in ways that can't be seen. Any other name is unknown, as is a blank one.
 - The first unknown name stops the run with exit code 2, and with no report or warning. A mistake in

@@ -52,10 +52,8 @@ The input is CSV with a row for each swatch, or `-` for standard input. White ha
 
 A row is one line. A line break inside any cell is refused, even in the header or a column of notes,
 and the message gives the line where that cell starts. A lone `"`, such as a ditto mark, can cause
-this. A quoted cell may have commas and doubled quotes, so a ditto mark can be written as `""""`.
-
-Names in different alphabets are different rolls, even if they look alike, as a Latin A and a
-Cyrillic А do. So if one roll's rows mix the two, and each gives its length, it's counted twice.
+this. A quoted cell may have commas and doubled quotes, so a ditto mark in a note can be written as
+`""""`.
 
 A swatch whose X, Y and Z are all zero is a failed reading, so the file is refused, even if that
 roll's other swatches are good. The message names the roll and the line. One or two zeros are taken.
@@ -69,6 +67,9 @@ names all that are:
 If every roll is, the warning is about the whole file, and names none. A real deep black is warned
 of too, so the warning changes neither the report nor the exit code.
 
+There's no warning of an impossible reading that's in range, a number that's cut short, or
+fluorescent cloth that's read with white at 1.
+
 | Option | Meaning |
 |-|-|
 | `-t`, `--tolerance` | The most that two rolls in a lot may differ, by CIEDE2000 |
@@ -79,10 +80,33 @@ of too, so the warning changes neither the report nor the exit code.
 | `--reserve` | The name of a roll to keep out of the lots. Give it once for each roll |
 | `--illuminant` | The light and observer of the readings: `d65-10` unless you choose another from `--help` |
 
+If an option other than `--reserve` is repeated, the last counts.
+
 It exits with 1 for a mistake in the input, 2 for a wrong option or a file that can't be read, 3 if
 the report couldn't be written, and 4 if the C library gave a wrong cube root. It also exits with 2
 if tmp/main.foreign is missing, with 141 if a pipe's reader goes away, and with 101 if the C library
 crashes or the lots fail one of the checks below.
+
+## Roll names
+Names that look the same are one roll, in the file and in `--reserve`. Characters that can't be seen
+are ignored, U+2010 and U+2011 count as a plain hyphen, and a no-break space or a blank Braille cell
+(U+2800) counts as a space.
+
+A name that could sell cloth that you don't have gets the file refused. That exits with 1, prints no
+report, and gives the name and the line. These are refused:
+- Two names that differ only in case, in a letter's form (such as full width), by another dash
+  (U+2012 to U+2015, or U+2212), in spaces, in zeros that begin a run of digits, or in any mix of
+  those. So `N1` beside `N 1` is refused, as is `007` beside `7`. A gap between two digits still
+  counts, so `1 12` and `11 2` are two rolls. So are `N-1` and `N1`.
+- A name that has no letter or digit, in any alphabet, such as a ditto mark.
+- A whole name of total, totals, subtotal, grand total, sum, average, avg or mean, as it's seen, in
+  any case, with or without a colon after it. `Total 2` and `Summer` are rolls.
+
+A name with a control character or a direction mark is refused too, and the message gives its line.
+
+Other spellings of one roll count twice, if each gives its length, and other words for a total are
+rolls. Names in different alphabets are different rolls even if they look alike, as a Latin A and a
+Cyrillic А do.
 
 ## Sorting against a standard
 A lot can match itself and still be the wrong shade. With `--standard`, a roll is off shade if any
@@ -119,8 +143,9 @@ of its swatches is too far from the one that the buyer approved, and the lots ar
     No grouping sells more.
 
 A roll's distance is its farthest swatch's. An off-shade roll says how that swatch's L\*, a\* and b\*
-differ from the standard's, so that it can be corrected. An uneven roll is held back whatever its
-distance. The last line speaks only of groupings that sell no off-shade roll.
+differ from the standard's, so that it can be corrected. In those figures, an exact half may round
+either way. An uneven roll is held back whatever its distance. The last line speaks only of groupings
+that sell no off-shade roll.
 
 If the standard's Y is 1.1 or less, it's still used, with a warning that it's nearly black.
 
@@ -160,8 +185,9 @@ A reserved roll that's uneven or off shade is still listed and counted as that, 
 N08 is here. The last line speaks only of groupings that sell no reserved roll.
 
 Each `--reserve` gives one whole name, even if it has a comma. Write one that starts with a dash as
-`--reserve=-A`. It may differ from the file's name only in ways that can't be seen, and not by case.
-Any other name exits with 2 and prints no report, though a mistake in the file is reported first:
+`--reserve=-A`. It may differ from the file's name only in ways that can't be seen, so `n02` doesn't
+find `N02`, and `7` doesn't find `007`. Any other name exits with 2 and prints no report, though a
+mistake in the file is reported first:
 
     shadelots: --reserve: no roll is named "n02"
 
@@ -173,12 +199,15 @@ the other.
 Rolls that can't be in any lot are set aside, and the rest are split into families that have no
 matches between them. A family of up to 16 rolls is solved exactly, and a larger one by simulated
 annealing, which then tries to make more lots from the leftovers and from rolls that the other lots
-can spare. That can miss the best grouping, mostly when a lot takes dozens of rolls. The report's
-last line says either that no grouping sells more, or the most that one could add. That figure is a
-ceiling, and is often far too hopeful.
+can spare. If cloth is still unsold, a second search reshapes the lots. It tries one lot more or
+fewer, and moves many rolls at once, which helps most when there are a few long lots.
+
+That can still miss the best grouping. So above 16 rolls, looser terms can sell less, and so can the
+same rows in another order. The report's last line says either that no grouping sells more, or the
+most that one could add. That figure is a ceiling, and is often far too hopeful.
 
 A run of 200 rolls with three swatches each takes under a second. One of 2,000 takes 5 to 25
-seconds, and one of 5,000 about a minute.
+seconds, and one of 5,000 up to about two minutes.
 
 ## What's proved, checked and tested
 The proofs cover the sorting, in runs that finish. Reading the file and the options, working out
@@ -204,6 +233,10 @@ if one roll's rows are taken for two rolls, the rules below treat it as two.
   off-shade or reserved roll. This relies on the last check below.
 - No roll is sorted with a swatch that reads 0, 0, 0. That such a file is refused, and that other
   readings are taken, is only tested.
+- No roll is read from the file unless its name has passed the checks for a letter or digit and for
+  a word for a total. That those checks pick out the right names is only tested.
+- Reshaping replaces annealing's lots only with lots that hold more yards, since it compares the two
+  on every run. That annealing itself finds as much as it used to is only tested.
 - Converting the readings keeps each roll's name, length and number of swatches.
 
 **Checked on every run,** with a proof that the check can't be skipped. If one fails, there's no
@@ -216,8 +249,8 @@ report.
 **Only tested:**
 - That the search's lots pass those checks, how much is sold from a family of more than 16 rolls,
   that the last line isn't more hopeful than it needs to be, and that fewer lots are preferred. Small
-  runs are compared with trying every grouping, and some larger ones are built so that all of them
-  can be sold.
+  runs are compared with trying every grouping, and runs of a few long lots with the best way to cut
+  them by shade. Some other large ones are built so that all of them can be sold.
 - The CIELAB and CIEDE2000 formulas, against published values, and that a difference is the same in
   both directions.
 - Each light's white, against its X and Z and against its chromaticity. All the published figures in
