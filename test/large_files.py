@@ -21,6 +21,8 @@ FILES = {
     "empty rows": ",,,,\n" * COUNT + f"{HEADER}\n" + "\n" * COUNT + ROW,
     "quotes in a cell": f'{HEADER},note\n{ROW},"' + '60"" wide, ' * COUNT + '"',
     "words in a name": f"{HEADER}\n" + "a " * COUNT + ROW,
+    "numbers in a name": f"{HEADER}\n" + "0" * COUNT + "1 \u2013 0" * COUNT + ROW,
+    "spaced accents in a name": f"{HEADER}\na" + " \u0301 \u0323" * COUNT + ROW,
     "accents in a name": f"{HEADER}\na" + "\u0301\u0323" * COUNT + ROW,
 }
 
