@@ -51,10 +51,11 @@ None.
 - A number's last digit is never a leading zero, so `N0` and `N` are two rolls. A run of digits may
   be in any script, and starts again after a point, so `1.05` beside `1.5` is refused.
 - Names in different alphabets are different rolls, even if they look alike.
-- Any numeral, such as Ⅷ, will do as a name's letter or digit. One of Unicode's modifier letters
-  won't, since some of them, such as U+02BA and 々, are ditto marks.
+- Any numeral, such as Ⅷ, will do as a name's letter or digit, and so will a sign that's a form of
+  letters, such as Ⓐ or №. One of Unicode's modifier letters won't, unless it's such a form too,
+  since some of them, such as U+02BA and 々, are ditto marks.
 - A word for a total is refused in full width too, and with more spaces between its words or before
-  its colon. `Sub total` and `Sub-total` are other words, so they're rolls.
+  its colon. `Sub total`, `Sub-total` and `GrandTotal` are other words, so they're rolls.
 - Any mistake in the file stops the whole run, and so does a file with no rolls.
 - A roll with one swatch is never held back. A roll's swatches are numbered from 1, in file order.
 - Among groupings that sell the same, fewer lots are preferred, though in a family of more than 16

@@ -338,7 +338,7 @@ test "marks alone aren't a name, but they are with a letter or digit of any alph
       expect problem_with_name(name) == "the roll name {name} has no letter or digit, on line 3"
     }
 
-    for letter in "z7Жλ生ひبक٣〇Ⅷ①".chars {
+    for letter in "z7Жλ生ひبक٣〇Ⅷ①Ⓐ№ᵃ".chars {
       expect problem_with_name("{mark}{letter}") == "accepted"
     }
   }
@@ -366,7 +366,8 @@ test "a word for a total is refused however it's typed, but only as a whole name
 }
 
 test "other words for a total are rolls" {
-  expect problem_with_name(each("Sub-total", "Sub total", "Sums", "Grand", "Gesamt")) == "accepted"
+  name = each("Sub-total", "Sub total", "GrandTotal", "Sums", "Grand", "Gesamt")
+  expect problem_with_name(name) == "accepted"
 }
 
 test "a row is only ignored if all of it is empty" {
