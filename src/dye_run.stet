@@ -227,6 +227,12 @@ pub fn exact_names(measured: [MeasuredRoll], names: [Text]) -> Set<Text> {
   }
 
   wanted = Set.of(names.map(as_seen))
+
+  // Without this step, the second claim is only proved by a long search.
+  prove every roll in measured {
+    wanted.has(as_seen(roll.name)) == any name in names { as_seen(roll.name) == as_seen(name) }
+  }
+
   Set.of(measured.map(roll => roll.name).filter(name => wanted.has(as_seen(name))))
 }
 
