@@ -18,62 +18,54 @@ None.
 9. No roll is sorted on a reading of 0, 0, 0, whether its own or the standard's.
 10. With a standard, every swatch of every roll in a lot or the leftovers is within the limit of it,
     and each off-shade roll's reason names a swatch that isn't.
-11. Without a standard, no roll is off shade, and the report says nothing of either.
-12. No reserved roll is in a lot.
-13. Without `--reserve`, no roll is reserved, and the report says nothing of it.
-14. Rows whose names differ only in what can't be seen, or in case, letters' forms, dashes, spaces
+11. No reserved roll is in a lot.
+12. Rows whose names differ only in what can't be seen, or in case, letters' forms, dashes, spaces
     or leading zeros, are one roll, or the file is refused. A gap between two digits still counts.
-15. No ditto mark, or other name with no letter or digit, is a roll in a report. Nor is any of the
-    words for a total that README.md lists.
-16. A file that's still read as the same rolls sells no fewer yards than it used to. So annealing,
-    whose lots depend on its exact steps, stays as it is, and other searches only improve on it.
+    A name that has no letter or digit, or is one of README.md's words for a total, is never a roll.
+13. A family of more than 16 rolls sells at least as many yards as annealing finds for it.
+    Annealing's lots depend on its exact steps, so it stays as it is, and other searches only
+    improve on it.
 
 ## Other rules
-- Two rolls are compared by their worst pair of swatches, one from each, since any part of one may
-  be sewn to any part of the other.
-- The smallest lot is in yards, so one long roll can be a lot by itself.
-- A roll's own limit is the buyer's tolerance, unless a tighter one is given.
-- Differences are rounded up to hundredths. One that equals the tolerance is within it, and a lot
-  that's exactly the smallest size is acceptable.
-- CIEDE2000's three weights are all 1. A buyer's figure for 2:1:1 or for CMC isn't the same measure.
-- Lengths and tolerances have at most two decimal places. More are refused, and not rounded.
-- X, Y and Z are each from 0 to 1000, in a swatch and in the standard. Spaces around them are ignored.
+### Reading the file and the options
 - Columns may be in any order and either case, and others are ignored, as are empty rows. A file
   that has one of the five columns twice, even as X and x, is refused.
 - A line ends with LF or CR LF. A CR by itself is refused wherever it is, even inside quotes. Other
   characters, such as Unicode's line separator, don't count as line breaks.
-- A roll's rows needn't be together. Its first gives its length, and later ones repeat that or leave
-  it blank. Two lengths for one roll are refused.
-- Names that differ only in ways that can't be seen, such as by a zero-width or no-break space, are
-  one roll, which is shown as its first row has it. U+2010 and U+2011 count as a plain hyphen, and
-  U+2800 as a space. Two that differ only in case, in spaces, in leading zeros, in the kind of dash,
-  or in a letter's form, such as full width, are refused.
-- A number's last digit is never a leading zero, so `N0` and `N` are two rolls. A run of digits may
-  be in any script, and starts again after a point, so `1.05` beside `1.5` is refused.
-- Names in different alphabets are different rolls, even if they look alike.
-- Any numeral, such as Ⅷ, will do as a name's letter or digit, and so will a sign that's a form of
-  letters, such as Ⓐ or №. One of Unicode's modifier letters won't, unless it's such a form too,
-  since some of them, such as U+02BA and 々, are ditto marks.
-- A word for a total is refused in full width too, and with more spaces between its words or before
-  its colon. `Sub total`, `Sub-total` and `GrandTotal` are other words, so they're rolls.
+- A roll's rows needn't be together. Its first gives its length, and the spelling of its name that
+  the report shows. Later ones repeat the length or leave it blank, and another length is refused.
+- Lengths and tolerances have at most two decimal places. More are refused, and not rounded. A
+  swatch's X, Y and Z are each from 0 to 1000. Spaces around them, or the standard's, are ignored.
 - Any mistake in the file stops the whole run, and so does a file with no rolls.
-- A roll with one swatch is never held back. A roll's swatches are numbered from 1, in file order.
+- README.md's rules for names have these fine points:
+  - A run of digits may be in any script, and starts again after a point, so `1.05` beside `1.5` is
+    refused. Its last digit is never a leading zero, so `N0` and `N` are two rolls.
+  - Any numeral, such as Ⅷ, counts as a letter or digit, and so does a sign that's a form of
+    letters, such as Ⓐ or №. One of Unicode's modifier letters doesn't, unless it's such a form too,
+    since some of them, such as U+02BA and 々, are ditto marks.
+  - A word for a total is refused in full width too, and with more spaces between its words or
+    before its colon. `Sub total`, `Sub-total` and `GrandTotal` are other words, so they're rolls.
+- Reserving a roll twice changes nothing. A blank name is unknown, and of several unknown names, the
+  first is reported.
+
+### Sorting
+- Differences are rounded up to hundredths before they're compared, even with each other. One that
+  equals its limit is within it.
+- CIEDE2000's three weights are all 1. A buyer's figure for 2:1:1 or for CMC isn't the same measure.
+- A lot that's exactly the smallest size is acceptable, and one long roll can be a lot by itself.
+- A roll with one swatch is never held back.
 - Among groupings that sell the same, fewer lots are preferred, though in a family of more than 16
   rolls they may not be the fewest.
-- The longest lot is listed first, and rolls are in file order. A lot of one roll has no worst match.
-- The L\*, a\* and b\* beside a roll are its swatches' average, and play no part in the sorting.
-- A roll's distance from the standard is its farthest swatch's. Of swatches that tie once they're
-  rounded up, the first counts. A distance that equals the limit is within it.
-- An uneven roll is held back whatever its distance, which its reason adds if it's beyond the limit.
-- The way that a swatch is off is its L\*, a\* and b\* less the standard's, each then rounded to the
-  nearest hundredth, with an exact half going either way. Any that rounds to 0.00 is left out.
-- A row's distance from the standard follows exactly two spaces, even if the rows then don't line up.
-- The warning of a nearly black standard comes after any other. A file that's refused gets none.
-- A reserved roll is left over, unless it's uneven or off shade, when it stays there with its
-  reason. Wherever it is, its row ends with exactly two spaces and `reserved`.
-- Each `--reserve` gives one whole name, and repeating one changes nothing. It may differ from the
-  file's only in ways that can't be seen. Any other name is unknown, as is a blank one.
-- The first unknown name stops the run with exit code 2, and with no report or warning. A mistake in
-  the file is reported ahead of it.
-- A reserved roll that's nearly black is still warned of.
 - The same file and options always give the same report. Reordering its rows may change the lots.
+
+### The report and the warnings
+- The longest lot is listed first, and rolls are in file order. So are a roll's swatches, which are
+  numbered from 1. A lot of one roll has no worst match.
+- The L\*, a\* and b\* beside a roll are its swatches' average, and play no part in the sorting.
+- A held roll's reason adds its distance from the standard, if that's beyond the limit.
+- The way that a swatch is off is its L\*, a\* and b\* less the standard's, each then rounded to the
+  nearest hundredth. Any that rounds to 0.00 is left out.
+- The distance from the standard that follows a roll's color comes after exactly two spaces, even if
+  the rows then don't line up. So does `reserved`, which ends a reserved roll's row wherever it is.
+- A reserved roll that's nearly black is still warned of, and the warning of a nearly black standard
+  comes after any other. A run that stops for a mistake in the file or an unknown name gets neither.
