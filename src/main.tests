@@ -1,9 +1,10 @@
-// These tests run the real main on a simulated machine, with the real C library.
+// These tests run the real main on a simulated machine, with the real C library. So do those in
+// command/, which has a file for each subject, and shares the helpers at the top of this one.
 import server/scenarios { CommandResult, run_command, start_command }
 import ./cube_roots { Libm }
 
 // Grays under D65/10°, whose lightnesses are 50 and 50.4 for A, 50.8 for B, and 60 for C.
-const grays = """
+pub const grays = """
   roll,yards,X,Y,Z
   A,60,17.4629,18.4187,19.7640
   A,60,17.7823,18.7556,20.1255
@@ -15,7 +16,35 @@ fn with_tool(scene: fn()) {
   scenarios.run(main, autostart: false, files: [("grays.csv", grays)], scene)
 }
 
-fn refusal(exit_code: u8, message: Str) -> CommandResult {
+// Runs one command on a new machine, which has the file grays.csv.
+pub fn shadelots(arguments: Str, input: Str = "") -> CommandResult {
+  var outcome = CommandResult {}
+  with_tool(() => { outcome = run_command(arguments, input) })
+  outcome
+}
+
+pub fn with_header(rows: Str) -> Text { "roll,yards,X,Y,Z\n{rows}\n" }
+
+// All that a run prints. A test gives the body, and whatever else isn't as usual.
+pub data Report {
+  tolerances: Text = "1.00 between rolls, 1.00 within a roll",
+  light: Text = "D65/10°",
+  min_lot: Text = "100.00",
+  standard: Text? = none,
+  body: Text,  // from the first section to the total
+  last_line: Text = "No grouping sells more.",
+  warnings: Text = "",
+}
+
+pub fn expect_report(options: Str, input: Str, report: Report) {
+  stdout = "Tolerance: {report.tolerances} (CIEDE2000, {report.light})\n"
+    + "Smallest lot: {report.min_lot} yd\n"
+    + (report.standard.map(standard => "Standard: {standard}\n") else "")
+    + "\n{report.body}\n{report.last_line}\n"
+  expect shadelots("- {options}", input) == CommandResult { stdout, stderr: report.warnings }
+}
+
+pub fn refusal(exit_code: u8, message: Str) -> CommandResult {
   CommandResult { exit_code, stderr: "shadelots: {message}\n" }
 }
 
@@ -102,105 +131,6 @@ test "input that's wrong or missing is refused" with scenarios {
     expect run_command("x -t 1 -m 100") == refusal(2, `"x": no such file or folder`)
     scenarios.write_file("latin1.csv", concat([grays, [0xe9]]))
     expect run_command("latin1.csv -t 1 -m 100") == refusal(1, "the input isn't UTF-8")
-  })
-}
-
-test "ditto marks are refused, and don't swallow the rows between them" with scenarios {
-  input = """
-    roll,yards,X,Y,Z,note
-    N1,75,4.099,4.106,8.959,vat 2
-    N2,80,4.102,4.108,8.951,"
-    N3,90,4.100,4.107,8.955,"
-    N4,60,4.101,4.107,8.953,vat 3
-
-    """
-  with_tool(() => {
-    expect run_command("- -t 1 -m 100", input)
-      == refusal(1, `a cell has a line break or isn't closed, on line 3 (a lone " can cause this)`)
-  })
-}
-
-test "a note of two lines is refused too" with scenarios {
-  input = "note,roll,yards,X,Y,Z\r\n,N1,75,4.099,4.106,8.959\r\n,,,,,\r\n"
-    + "\"torn,\r\nmended\",N2,80,4.102,4.108,8.951\r\n"
-  with_tool(() => {
-    expect run_command("- -t 1 -m 100", input)
-      == refusal(1, `a cell has a line break or isn't closed, on line 4 (a lone " can cause this)`)
-  })
-}
-
-test "a quoted cell on one line may have commas and doubled quotes" with scenarios {
-  input = "roll,yards,X,Y,Z,note\n"
-    + `N1,75,4.099,4.106,8.959,"60"" wide, vat 2"`
-    + "\n"
-    + `N2,80,4.102,4.108,8.951,""""`
-    + "\n"
-    + `N3,90,4.100,4.107,8.955,""""`
-    + "\n"
-    + "N4,60,4.101,4.107,8.953,vat 3\n"
-  expected = """
-    Tolerance: 1.00 between rolls, 1.00 within a roll (CIEDE2000, D65/10°)
-    Smallest lot: 100.00 yd
-
-    Lot 1: 4 rolls, 305.00 yd, worst match 0.04 between N1 and N2
-      N1  75.00 yd  L*  24.02  a*   2.99  b* -18.42
-      N2  80.00 yd  L*  24.03  a*   3.01  b* -18.38
-      N3  90.00 yd  L*  24.02  a*   2.99  b* -18.40
-      N4  60.00 yd  L*  24.02  a*   3.01  b* -18.39
-
-    Sellable   305.00 yd  in 4 rolls
-    Left over    0.00 yd  in 0 rolls
-    Held back    0.00 yd  in 0 rolls
-    Total      305.00 yd  in 4 rolls
-    No grouping sells more.
-
-    """
-  with_tool(() => {
-    expect run_command("- -t 1 -m 100", input) == CommandResult { stdout: expected }
-  })
-}
-
-test "failed readings are refused, and not sold as a lot" with scenarios {
-  input = """
-    roll,yards,X,Y,Z
-    N1,75,4.099,4.106,8.959
-    N2,80,0,0,0
-    N3,90,0,0,0
-    N4,60,4.101,4.107,8.953
-
-    """
-  with_tool(() => {
-    expect run_command("- -t 1 -m 100", input)
-      == refusal(1, "a swatch of roll N2 reads 0, 0, 0, which no cloth does, on line 3")
-  })
-}
-
-test "so is one among a roll's good readings" with scenarios {
-  input = "roll,yards,X,Y,Z\nN1,75,4.099,4.106,8.959\nN4,60,4.101,4.107,8.953\nN4,,0.000,0.0,0\n"
-  with_tool(() => {
-    expect run_command("- -t 1 -m 100", input)
-      == refusal(1, "a swatch of roll N4 reads 0, 0, 0, which no cloth does, on line 4")
-  })
-}
-
-test "a reading with one zero is taken" with scenarios {
-  expected = """
-    Tolerance: 1.00 between rolls, 1.00 within a roll (CIEDE2000, D65/10°)
-    Smallest lot: 100.00 yd
-
-    Lot 1: 1 roll, 120.00 yd
-      R1  120.00 yd  L*  38.20  a*  66.49  b*  65.86
-
-    Sellable   120.00 yd  in 1 roll
-    Left over    0.00 yd  in 0 rolls
-    Held back    0.00 yd  in 0 rolls
-    Total      120.00 yd  in 1 roll
-    No grouping sells more.
-
-    """
-  with_tool(() => {
-    expect run_command("- -t 1 -m 100", input: "roll,yards,X,Y,Z\nR1,120.00,20.5,10.2,0\n")
-      == CommandResult { stdout: expected }
   })
 }
 
