@@ -4,6 +4,30 @@ import ../main { Report, expect_report, refusal, shadelots, with_header }
 
 with scenarios
 
+test "a spreadsheet's export is sorted, whatever the order of its columns and rows" {
+  input = "\u{feff}z,Y,x,Where,YARDS,Roll\r\n"
+    + "10.339, 4.415 ,4.403,head,60.5,N2\r\n"
+    + "10.634, 4.579 ,4.564,head,70,N1\r\n"
+    + ",,,,,\r\n"
+    + "12.19, 5.457 ,5.424,head,40,N3\r\n"
+    + "10.456, 4.48 ,4.467,head,,N2\r\n"
+  expect_report("--tolerance 1 --min-lot 100", input, Report {
+    body: """
+      Lot 1: 2 rolls, 130.50 yd, worst match 0.37 between N2 and N1
+        N2  60.50 yd  L*  25.10  a*   3.01  b* -21.00
+        N1  70.00 yd  L*  25.50  a*   3.01  b* -21.00
+
+      Left over: 1 roll, 40.00 yd
+        N3  40.00 yd  L*  28.00  a*   3.01  b* -21.00
+
+      Sellable   130.50 yd  in 2 rolls
+      Left over   40.00 yd  in 1 roll
+      Held back    0.00 yd  in 0 rolls
+      Total      170.50 yd  in 3 rolls
+      """,
+  })
+}
+
 test "a quoted cell on one line may have commas and doubled quotes" {
   input = "roll,yards,X,Y,Z,note\n"
     + `N1,75,4.099,4.106,8.959,"60"" wide, vat 2"`
@@ -47,6 +71,16 @@ test "a note of two lines is refused" {
     + "\"torn,\r\nmended\",N2,80,4.102,4.108,8.951\r\n"
   expect shadelots("- -t 1 -m 100", input)
     == refusal(1, `a cell has a line break or isn't closed, on line 4 (a lone " can cause this)`)
+}
+
+test "a roll with two lengths is refused" {
+  input = with_header("""
+    N1,75,4.099,4.106,8.959
+    N2,80,4.102,4.108,8.951
+    N1,57,4.1,4.107,8.955
+    """)
+  expect shadelots("- -t 1 -m 100", input)
+    == refusal(1, "roll N1 changes from 75.00 to 57.00 yards, on line 4")
 }
 
 test "failed readings are refused, and not sold as a lot" {

@@ -4,6 +4,9 @@ import ../main { Report, expect_report, grays, refusal, shadelots, with_header }
 
 with scenarios
 
+const whole_file_warning =
+  "shadelots: warning: every swatch is nearly black. Is white Y = 100 in this file?\n"
+
 const standard_warning =
   "shadelots: warning: the standard is nearly black. Is white Y = 100 in its reading?\n"
 
@@ -15,6 +18,26 @@ test "readings that seem to have white at 1 get a warning" {
   outcome = shadelots("- -t 1 -m 50", input: "roll,yards,X,Y,Z\nA,60,0.86,0.91,0.98")
   expect outcome.exit_code == 0 and outcome.stderr.contains("Is white Y = 100")
   expect shadelots("- -t 1 -m 50", input: "roll,yards,X,Y,Z\nA,60,1.4,1.5,1.7").stderr == ""
+}
+
+test "a file that's all nearly black gets a warning that names no roll, and is still sorted" {
+  input = with_header("""
+    N1,60.00,0.041,0.041,0.0895
+    N2,70.00,0.048,0.048,0.101
+    """)
+  expect_report("-t 1.00 -m 100.00", input, Report {
+    body: """
+      Lot 1: 2 rolls, 130.00 yd, worst match 0.08 between N1 and N2
+        N1  60.00 yd  L*   0.37  a*   0.09  b*  -0.66
+        N2  70.00 yd  L*   0.43  a*   0.10  b*  -0.72
+
+      Sellable   130.00 yd  in 2 rolls
+      Left over    0.00 yd  in 0 rolls
+      Held back    0.00 yd  in 0 rolls
+      Total      130.00 yd  in 2 rolls
+      """,
+    warnings: whole_file_warning,
+  })
 }
 
 test "rolls with white at 1 among others at 100 are named in a warning, and still sorted" {
@@ -85,7 +108,7 @@ test "each nearly black roll is warned of, whatever the others are" {
   dark = rolls.filter(((_, shade)) => shade.is_nearly_black).map(((name, _)) => name)
   expected = match dark.size {
     0 => ""
-    3 => "shadelots: warning: every swatch is nearly black. Is white Y = 100 in this file?\n"
+    3 => whole_file_warning
     else => warning_about(dark.join(", "))
   }
 

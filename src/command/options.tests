@@ -1,6 +1,6 @@
 // The options that set the buyer's terms, and the values that are refused for them.
 import server/scenarios
-import ../main { shadelots }
+import ../main { Report, expect_report, shadelots, with_header }
 
 with scenarios
 
@@ -31,10 +31,58 @@ test "a roll's own swatches get the buyer's tolerance, unless another is given" 
     == shadelots("grays.csv -t 2 -m 100")
 }
 
+test "a roll at the swatch tolerance is sold, and one just beyond it is held back" {
+  input = with_header("""
+    G1,60.00,17.463,18.419,19.764
+    G1,60.00,17.778,18.751,20.121
+    G2,70.00,17.463,18.419,19.764
+    G2,70.00,17.622,18.587,19.944
+    G2,70.00,17.786,18.76,20.13
+    G3,40.00,18.024,19.011,20.399
+    """)
+  expect_report("-t 1.00 -m 100.00 --swatch-tolerance 0.40", input, Report {
+    tolerances: "1.00 between rolls, 0.40 within a roll",
+    body: """
+      Lot 1: 2 rolls, 100.00 yd, worst match 0.70 between G1 and G3
+        G1  60.00 yd  L*  50.20  a*   0.00  b*   0.00
+        G3  40.00 yd  L*  50.70  a*   0.00  b*   0.00
+
+      Held back: 1 roll, 70.00 yd
+        G2  70.00 yd  its swatches 1 and 3 differ by 0.41
+
+      Sellable   100.00 yd  in 2 rolls
+      Left over    0.00 yd  in 0 rolls
+      Held back   70.00 yd  in 1 roll
+      Total      170.00 yd  in 3 rolls
+      """,
+  })
+}
+
 test "a tolerance of 0 sells only rolls that read the same" {
   input = "roll,yards,X,Y,Z\nA,60,17,18,19\nB,50,17,18,19.001\nC,40,17,18,19"
   expect shadelots("- -t 0 -m 100", input).stdout
     .contains("Lot 1: 2 rolls, 100.00 yd, worst match 0.00 between A and C\n")
+}
+
+test "the last of a repeated option counts" {
+  // These rolls make a lot only on the later terms. "Sub total" isn't a word for a total.
+  input = with_header("""
+    N1,60.00,4.403,4.415,10.339
+    Sub total,60.00,5.068,5.094,11.55
+    """)
+  expect_report("-t 1 -m 500 -t 2 -m 100", input, Report {
+    tolerances: "2.00 between rolls, 2.00 within a roll",
+    body: """
+      Lot 1: 2 rolls, 120.00 yd, worst match 1.48 between N1 and Sub total
+        N1         60.00 yd  L*  25.00  a*   3.00  b* -21.00
+        Sub total  60.00 yd  L*  27.00  a*   3.00  b* -21.00
+
+      Sellable   120.00 yd  in 2 rolls
+      Left over    0.00 yd  in 0 rolls
+      Held back    0.00 yd  in 0 rolls
+      Total      120.00 yd  in 2 rolls
+      """,
+  })
 }
 
 test "any reading that a swatch may have can be the standard" {

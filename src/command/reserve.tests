@@ -152,6 +152,39 @@ test "a reserved roll's mark follows its distance from the standard" {
   })
 }
 
+test "a reserved roll that's uneven or off shade is listed as that, with its reason" {
+  options = "-t 1.00 -m 100.00 --standard 4.403,4.415,10.339 --reserve N2 --reserve N3 --reserve N4"
+  input = with_header("""
+    N1,120.00,4.467,4.48,10.456
+    N2,80.00,3.658,3.656,8.949
+    N3,70.00,4.403,4.415,10.339
+    N3,70.00,5.068,5.094,11.55
+    N4,90.00,4.531,4.546,10.574
+    """)
+  expect_report(options, input, Report {
+    standard: "L*  25.00  a*   3.00  b* -21.00, tolerance 1.00",
+    body: """
+      Lot 1: 1 roll, 120.00 yd, up to 0.15 from the standard
+        N1  120.00 yd  L*  25.20  a*   3.01  b* -21.00  0.15 from the standard
+
+      Left over: 1 roll, 90.00 yd
+        N4  90.00 yd  L*  25.40  a*   3.00  b* -21.00  0.30 from the standard  reserved
+
+      Off shade: 1 roll, 80.00 yd
+        N2  80.00 yd  its swatch 1 is 1.80 from the standard: 2.50 darker  reserved
+
+      Held back: 1 roll, 70.00 yd
+        N3  70.00 yd  its swatches 1 and 2 differ by 1.48, and it's 1.48 from the standard  reserved
+
+      Sellable   120.00 yd  in 1 roll
+      Left over   90.00 yd  in 1 roll
+      Off shade   80.00 yd  in 1 roll
+      Held back   70.00 yd  in 1 roll
+      Total      360.00 yd  in 4 rolls
+      """,
+  })
+}
+
 test "a reserved name is taken whole, apart from what can't be seen" {
   options = "-t 1.00 -m 200.00 --reserve N1,N2 --reserve Vat\u{a0}4\u{200b}"
   input = with_header("""
