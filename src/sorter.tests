@@ -35,6 +35,21 @@ test "a family of 16 rolls is solved exactly" {
   expect total_yards(sorted.plan.leftovers) == 40 and sorted.shortfall == 0
 }
 
+test "off-shade rolls add nothing to the shortfall, or to the size of a family" {
+  rolls = drift("A", 21, 50.25, 42.0)
+  (limit, off_shade, shortfall) = each((600, 6, 0), (680, 4, 5_025))
+  sorted = sort_rolls(rolls, Terms { ..terms, standard: gray_standard(50.0, DeltaE.units(limit)) })
+  expect sorted.plan.off_shade.size == off_shade and sorted.plan.leftovers.size == 1
+  expect sorted.shortfall.units == shortfall
+}
+
+test "reserved rolls add nothing to the shortfall, or to the size of a family" {
+  // Reserving A3 leaves families of 3 and 17, and reserving A5 leaves 5 and 15.
+  (name, shortfall) = each(("A3", 5_025), ("A5", 0))
+  sorted = sort_rolls(drift("A", 21, 50.25, 42.0), Terms { ..terms, reserved: Set.of([name]) })
+  expect sorted.plan.leftovers.size == 3 and sorted.shortfall.units == shortfall
+}
+
 test "a long lot is split if that sells a roll that would be left over" {
   // The light roll and the dark one each match all the rest, so each can have 15 of them.
   rolls = List.filled_by(30, at => gray("R{at}", 100, [50.0]))
@@ -71,54 +86,44 @@ fn small_run(drawn: [(u8, u8, u8)]) -> List<Roll> {
   rolls
 }
 
-test "it sells as much as the best grouping of the even rolls" (drawn: List<(u8, u8, u8)>) {
-  rolls = small_run(drawn)
+// Compares the sorting with trying every grouping of the rolls that may be sold.
+fn expect_best_grouping(rolls: [Roll], standard_limit: DeltaE? = none, reserved: [Text] = []) {
   even = rolls.filter(roll => all_within(roll, roll, 0.75))
-  model =
-    Graph(even.map(roll => roll.yards.units), 10_000, (i, j) => all_within(even[i], even[j], 1))
-  sorted = sort_rolls(rolls, terms)
-  expect sorted.plan.lots.sum(lot => total_yards(lot.rolls)).units == best_of_all(model).0
-  expect sorted.plan.held.size == rolls.size - even.size and sorted.shortfall == 0
-}
+  on_shade = even.filter(roll => {
+    limit = standard_limit else return true
+    all_within(roll, gray("standard", 1, [50.0]), limit)
+  })
 
-test "or with a standard, of those that are near it" (drawn: List<(u8, u8, u8)>, quarters: u8) {
-  rolls = small_run(drawn)
-  limit = DeltaE.units(25 * Int(quarters % 7))
-  even = rolls.filter(roll => all_within(roll, roll, 0.75))
-  near = even.filter(roll => all_within(roll, gray("standard", 1, [50.0]), limit))
-  model =
-    Graph(near.map(roll => roll.yards.units), 10_000, (i, j) => all_within(near[i], near[j], 1))
-  sorted = sort_rolls(rolls, Terms { ..terms, standard: gray_standard(50.0, limit) })
-  expect sorted.plan.lots.sum(lot => total_yards(lot.rolls)).units == best_of_all(model).0
-  expect sorted.plan.off_shade.map(each => each.roll) == even.filter(roll => not near.has(roll))
-  expect sorted.plan.held.size == rolls.size - even.size and sorted.shortfall == 0
-}
+  for_sale = on_shade.filter(roll => not reserved.has(roll.name))
+  model = Graph(for_sale.map(roll => roll.yards.units), 10_000, (first, second) => {
+    all_within(for_sale[first], for_sale[second], 1)
+  })
 
-test "or of those that aren't reserved" (drawn: List<(u8, u8, u8)>, picks: List<u8>) {
-  rolls = small_run(drawn)
-  names = picks.first_items(4).map(pick => "R{pick % 7}")
-  even = rolls.filter(roll => all_within(roll, roll, 0.75))
-  free = even.filter(roll => not names.has(roll.name))
-  model =
-    Graph(free.map(roll => roll.yards.units), 10_000, (i, j) => all_within(free[i], free[j], 1))
-  sorted = sort_rolls(rolls, Terms { ..terms, reserved: Set.of(names) })
+  standard = standard_limit.map(limit => gray_standard(50.0, limit))
+  sorted = sort_rolls(rolls, Terms { ..terms, standard, reserved: Set.of(reserved) })
   sold = sorted.plan.lots.flat_map(lot => lot.rolls)
-  expect total_yards(sold).units == best_of_all(model).0 and sold.all(roll => free.has(roll))
-  expect sorted.plan.leftovers == even.filter(roll => not sold.has(roll))
-  expect sorted.plan.held.size == rolls.size - even.size and sorted.shortfall == 0
+  expect total_yards(sold).units == best_of_all(model).0 and sorted.shortfall == 0
+  expect sold.all(roll => for_sale.has(roll))
+  expect sorted.plan.leftovers == on_shade.filter(roll => not sold.has(roll))
+  expect sorted.plan.off_shade.map(each => each.roll) == even.filter(roll => not on_shade.has(roll))
+  expect sorted.plan.held.size == rolls.size - even.size
 }
 
-test "off-shade rolls add nothing to the shortfall, or to the size of a family" {
-  rolls = drift("A", 21, 50.25, 42.0)
-  (limit, off_shade, shortfall) = each((600, 6, 0), (680, 4, 5_025))
-  sorted = sort_rolls(rolls, Terms { ..terms, standard: gray_standard(50.0, DeltaE.units(limit)) })
-  expect sorted.plan.off_shade.size == off_shade and sorted.plan.leftovers.size == 1
-  expect sorted.shortfall.units == shortfall
+test "a small run gets the best grouping of its even rolls" (drawn: List<(u8, u8, u8)>) {
+  expect_best_grouping(small_run(drawn))
 }
 
-test "nor do reserved rolls" {
-  // Reserving A3 leaves families of 3 and 17, and reserving A5 leaves 5 and 15.
-  (name, shortfall) = each(("A3", 5_025), ("A5", 0))
-  sorted = sort_rolls(drift("A", 21, 50.25, 42.0), Terms { ..terms, reserved: Set.of([name]) })
-  expect sorted.plan.leftovers.size == 3 and sorted.shortfall.units == shortfall
+test "a small run with a standard gets the best grouping of the rolls that are near it" (
+  drawn: List<(u8, u8, u8)>,
+  quarters: u8,
+) {
+  expect_best_grouping(small_run(drawn), standard_limit: DeltaE.units(25 * Int(quarters % 7)))
+}
+
+test "a small run gets the best grouping of the rolls that aren't reserved" (
+  drawn: List<(u8, u8, u8)>,
+  picks: List<u8>,
+) {
+  names = picks.first_items(4).map(pick => "R{pick % 7}")
+  expect_best_grouping(small_run(drawn), reserved: names)
 }
