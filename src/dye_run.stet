@@ -2,6 +2,7 @@
 import csv
 import unicode
 import ./cielab { Illuminant, Tristimulus, Xyz }
+import ./roll_names { Name, as_seen, has_letter_or_digit, is_summary, key_of }
 import ./rolls { Length, Roll, Yards }
 
 // A roll as it was measured, before its readings are converted.
@@ -20,74 +21,6 @@ pub type MeasuredRoll {
   claim not is_summary(@name)
 
 pub data BadInput { message: Text }
-
-type Name = Text
-  where not as_seen(it).is_empty(), "can't be blank",
-    not it.chars.any(char => char.is_unsafe_to_print()), "can't have control characters"
-
-const blank_braille_cell: Char = '\u{2800}'
-
-fn is_hyphen(char: Char) -> Bool { char is '-' | '\u{2010}' | '\u{2011}' }
-
-// These are longer than a hyphen. The last is a minus sign.
-fn is_dash(char: Char) -> Bool { char is '\u{2012}'..='\u{2015}' | '\u{2212}' }
-
-// A name as it looks on a screen. Pasting can leave characters in one that nobody can see.
-fn as_seen(name: Str) -> Text {
-  var seen = ""
-  for char in name.chars {
-    if char.is_space() or char == blank_braille_cell {
-      seen.push(' ')
-    } else if is_hyphen(char) {
-      seen.push('-')
-    } else if not unicode.is_default_ignorable(char) {
-      seen.push_char(char)
-    }
-  }
-
-  unicode.nfc(seen.trim())
-}
-
-// A name without its case, or its letters' forms, such as full width.
-fn folded(name: Str) -> Text { unicode.name_key(unicode.nfkc(as_seen(name))) }
-
-// Names with one key might be meant for one roll. A key is folded, and has one kind of dash and no
-// leading zeros. Its only spaces are one before each number, which keeps "1 12" apart from "11 2".
-fn key_of(name: Str) -> Text {
-  chars = folded(name).char_list()
-  var key = "", is_in_number = false
-  for at, char in chars {
-    if unicode.is_digit(char) and not is_in_number {
-      has_more_digits = chars.get(at + 1) is some(next) and unicode.is_digit(next)
-      if unicode.digit_value(char) == 0 and has_more_digits { continue }
-      key.push(' ')
-    }
-
-    is_in_number = unicode.is_digit(char)
-    if char != ' ' {
-      key.push_char(if is_dash(char) { '-' } else { char })
-    }
-  }
-
-  unicode.nfc(key)  // A space may have stood between a letter and its accent.
-}
-
-// Unicode's modifier letters aren't enough, since some are ditto marks, as U+02BA and 々 are.
-fn has_letter_or_digit(name: Str) -> Bool {
-  folded(name).chars.any(char => match unicode.category(char) {
-    :decimal_number | :letter_number | :other_number => true
-    :modifier_letter => false
-    else => unicode.is_letter(char)
-  })
-}
-
-const summary_words: List<Text> = [
-  "total", "totals", "subtotal", "grand total", "sum", "average", "avg", "mean",
-]
-
-fn is_summary(name: Str) -> Bool {
-  summary_words.has(unicode.words(folded(name).trim_suffix(":")).join(" "))
-}
 
 data Row { roll: Name, yards: Length?, x: Tristimulus, y: Tristimulus, z: Tristimulus }
 Row is csv.Csv
