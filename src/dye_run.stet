@@ -1,9 +1,9 @@
 // Reads a dye run from CSV, which has a row for each swatch.
 import csv
 import unicode
-import ./cielab { Illuminant, Tristimulus, Xyz }
+import ./cielab { Tristimulus, Xyz }
 import ./roll_names { Name, as_seen, has_letter_or_digit, is_summary, key_of }
-import ./rolls { Length, Roll, Yards }
+import ./rolls { Length, Yards }
 
 // A roll as it was measured, before its readings are converted.
 pub type MeasuredRoll {
@@ -19,6 +19,10 @@ pub type MeasuredRoll {
 
   // Nor is a row that sums up the others.
   claim not is_summary(@name)
+
+pub fn MeasuredRoll.is_nearly_black(self) -> Bool {
+  @readings.all(reading => reading.is_nearly_black())
+}
 
 pub data BadInput { message: Text }
 
@@ -138,57 +142,4 @@ pub fn parse(text: Str) -> List<MeasuredRoll> {
 
   if tally.rolls.is_empty() { fail BadInput { message: "there are no rolls" } }
   tally.rolls.values()
-}
-
-pub data UnknownRoll { name: Text }
-
-// Returns the file's own spelling of each of these names. It fails at the first that no roll has.
-pub fn exact_names(measured: [MeasuredRoll], names: [Text]) -> Set<Text> {
-  claim succeeds == every name in names {
-    any roll in measured { as_seen(roll.name) == as_seen(name) }
-  }
-
-  claim if succeeds {
-    every roll in measured {
-      result.has(roll.name) == any name in names { as_seen(roll.name) == as_seen(name) }
-    }
-  }
-
-  known = Set.of(measured.map(roll => as_seen(roll.name)))
-  for name in names {
-    if not known.has(as_seen(name)) { fail UnknownRoll { name } }
-  }
-
-  wanted = Set.of(names.map(as_seen))
-
-  // Without this step, the second claim is only proved by a long search.
-  prove every roll in measured {
-    wanted.has(as_seen(roll.name)) == any name in names { as_seen(roll.name) == as_seen(name) }
-  }
-
-  Set.of(measured.map(roll => roll.name).filter(name => wanted.has(as_seen(name))))
-}
-
-pub fn MeasuredRoll.is_nearly_black(self) -> Bool {
-  @readings.all(reading => reading.is_nearly_black())
-}
-
-pub fn with_colors(measured: [MeasuredRoll], white: Illuminant) -> List<Roll> {
-  claim if succeeds {
-    result.size == measured.size and every at, roll in measured {
-      result[at].name == roll.name
-        and result[at].yards == roll.yards
-        and result[at].swatches.size == roll.readings.size
-    }
-  }
-
-  colors = cielab.convert(measured.flat_map(roll => roll.readings), white)
-  var rolls = List<Roll>(), start = 0
-  for roll in measured {
-    end = start + roll.readings.size
-    rolls.push(Roll { name: roll.name, yards: roll.yards, swatches: copy colors[start..end] })
-    start = end
-  }
-
-  rolls
 }

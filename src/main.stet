@@ -6,10 +6,12 @@ import io
 import system
 import ./ciede2000 { DeltaE }
 import ./cielab { Illuminant, Xyz }
+import ./conversion
 import ./cube_roots
 import ./dye_run { MeasuredRoll }
 import ./plan { Terms }
 import ./report
+import ./reserving { UnknownRoll, rolls_to_reserve }
 import ./rolls { Yards }
 import ./sorter
 import ./standard { Standard }
@@ -82,9 +84,9 @@ fn warn_of_nearly_black(measured: [MeasuredRoll], standard: Xyz?) {
 
 fn run(options: Options) -> Text {
   measured = read_rolls(options.file)
-  reserved = dye_run.exact_names(measured, options.reserve)
+  reserved = rolls_to_reserve(measured, options.reserve)
   warn_of_nearly_black(measured, options.standard)
-  rolls = dye_run.with_colors(measured, options.illuminant)
+  rolls = conversion.with_colors(measured, options.illuminant)
   report.text(sorter.sort_rolls(rolls, options.terms(reserved)), options.illuminant)
 }
 
@@ -97,7 +99,7 @@ fn main() -> u8 {
   text = run(options) catch e {
     return match e {
       dye_run.BadInput(problem) => complain(1, problem.message)
-      dye_run.UnknownRoll(unknown) => complain(2, "--reserve: no roll is named \"{unknown.name}\"")
+      UnknownRoll(unknown) => complain(2, "--reserve: no roll is named \"{unknown.name}\"")
       io.Error(problem) => complain(2, "{problem}")
       cube_roots.WrongAnswer(wrong) => complain(4, "{wrong.message()}, so nothing was sorted")
     }

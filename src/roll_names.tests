@@ -1,8 +1,9 @@
 // These go through `parse`, since what matters is how many rolls a file's names make.
 import random
-import ./dye_run { UnknownRoll, exact_names, header, line_break_on, parse, problem_with }
+import ./dye_run { header, line_break_on, parse, problem_with }
+import ./reserving { rolls_to_reserve }
 
-fn two_rows(first: Str, second: Str) -> Text {
+pub fn two_rows(first: Str, second: Str) -> Text {
   header + "\"{first}\",60,1,2,3\n\"{second}\",60,4,5,6"
 }
 
@@ -12,7 +13,7 @@ type Taken = one_roll | refused | two_rolls
 
 // What a file makes of two names. It also checks that `--reserve` agrees.
 fn taken_as(first: Str, second: Str) -> Taken {
-  is_found = (exact_names(parse(two_rows(first, first)), [second]).size == 1) catch _ { false }
+  is_found = (rolls_to_reserve(parse(two_rows(first, first)), [second]).size == 1) catch _ { false }
   rolls = parse(two_rows(first, second)) catch e {
     expect e.message == "roll {first} is also spelled {second}, on line 3" and not is_found
     return :refused
@@ -38,7 +39,7 @@ fn chars_that_are(property: Str) -> List<Char> {
 fn spaces() -> List<Char> { chars_that_are("White_Space") + ['\u{2800}'] }
 
 // Other ways to type "Écru 1" that a person would take for the same roll.
-fn retypings() -> List<Text> {
+pub fn retypings() -> List<Text> {
   var names: List<Text> = [
     "éCRU 1",
     "E\u{301}cru 1",
@@ -175,25 +176,6 @@ test "names that read differently are different rolls" {
 test "names in different alphabets are different rolls, even if they look alike" {
   name = each("\u{410}1", "\u{391}1")  // These begin with a Cyrillic A and a Greek Alpha.
   expect parse(two_rows("A1", name)).map(roll => roll.name) == ["A1", name]
-}
-
-test "a roll is found by just the names that the file would take for it" {
-  measured = parse(header + "Écru 1,60,1,2,3")
-  for name in retypings() + ["Ecru 1", "Écru", "Écru 11"] {
-    if name.chars.any(char => char.is_unsafe_to_print()) { continue }  // No file has this name.
-    is_one_roll = (parse(two_rows("Écru 1", name)).size == 1) catch _ { false }
-    if is_one_roll {
-      expect exact_names(measured, [name]).keys() == ["Écru 1"]
-    } else {
-      expect exact_names(measured, [name]) fails UnknownRoll { .. }
-    }
-  }
-}
-
-test "what can't be seen may be in the file's name, or in the one that's looked up" {
-  measured = parse(two_rows("A", "E\u{301}cru\u{a0}1\u{200b}"))
-  name = each("Écru 1", " Écru 1\r", "\u{202a}Écru 1\u{202c}")
-  expect exact_names(measured, [name]).keys() == [measured[1].name]
 }
 
 test "a name needs something that can be seen" {
