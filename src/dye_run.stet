@@ -2,7 +2,7 @@
 import csv
 import unicode
 import ./cielab { Tristimulus, Xyz }
-import ./roll_names { Name, as_seen, has_letter_or_digit, is_summary, key_of }
+import ./roll_names { Name, has_letter_or_digit, is_summary, key_of }
 import ./rolls { Length, Yards }
 
 // A roll as it was measured, before its readings are converted.
@@ -29,48 +29,52 @@ pub data BadInput { message: Text }
 data Row { roll: Name, yards: Length?, x: Tristimulus, y: Tristimulus, z: Tristimulus }
 Row is csv.Csv
 
+// Why a row is refused. `parse` adds its line.
+data BadRow { problem: Text }
+
+fn Row.checked_reading(self, name: Str) -> Xyz {
+  reading = Xyz { x: @x, y: @y, z: @z }
+  if reading.has_failed() {
+    fail BadRow { problem: "a swatch of roll {name} reads 0, 0, 0, which no cloth does" }
+  }
+
+  reading
+}
+
+// Checks a roll's first row, and returns the length that it gives.
+fn Row.check_as_first(self, name: Str) -> Length {
+  if roll_names.problem_with_new(name) is some(problem) { fail BadRow { problem } }
+  @yards else fail BadRow { problem: "the first row of roll {name} needs its yards" }
+}
+
+// A row that might be about another roll is refused, since a guess would lose or invent yardage.
+fn Row.check_as_later(self, name: Str, roll: MeasuredRoll) {
+  if roll_names.problem_with_repeated(roll.name, name) is some(problem) { fail BadRow { problem } }
+  if @yards is some(yards) and yards != roll.yards {
+    fail BadRow { problem: "roll {name} changes from {roll.yards} to {yards} yards" }
+  }
+}
+
 // The rolls so far, by the keys of their names.
 type Tally { rolls: Map<Text, MeasuredRoll> = Map(), yards: Yards = 0 }
 
-fn bad_line(line: Int, problem: Str) -> BadInput {
-  BadInput { message: "{problem}, on line {line}" }
-}
-
-// Rows that might be about two rolls are refused, since a guess would lose or invent yardage.
-fn Tally.add(edit self, row: Row, line: Int) {
+fn Tally.add(edit self, row: Row) {
   name = unicode.trim(row.roll)
   key = key_of(name)
-  reading = Xyz { x: row.x, y: row.y, z: row.z }
-  if reading.has_failed() {
-    fail bad_line(line, "a swatch of roll {name} reads 0, 0, 0, which no cloth does")
-  }
-
+  reading = row.checked_reading(name)
   if edit @rolls.get(key) is some(roll) {
-    if as_seen(roll.name) != as_seen(name) {
-      fail bad_line(line, "roll {roll.name} is also spelled {name}")
-    }
-
-    if row.yards is some(yards) and yards != roll.yards {
-      fail bad_line(line, "roll {name} changes from {roll.yards} to {yards} yards")
-    }
-
+    row.check_as_later(name, roll)
     roll.readings.push(reading)
-    return
+  } else {
+    yards = row.check_as_first(name)
+    @yards = checked_total(@yards, yards)
+    @rolls[key] = MeasuredRoll { name, yards, readings: [reading] }
   }
+}
 
-  if not has_letter_or_digit(name) {
-    fail bad_line(line, "the roll name {name} has no letter or digit")
-  }
-
-  if is_summary(name) {
-    fail bad_line(line, "{name} is a total or an average, not a roll")
-  }
-
-  yards = row.yards else fail bad_line(line, "the first row of roll {name} needs its yards")
-
-  // Every later sum of lengths is part of this one, so none of them can overflow.
-  @yards = @yards.checked_add(yards) else fail bad_line(line, "there are too many yards to add up")
-  @rolls[key] = MeasuredRoll { name, yards, readings: [reading] }
+// Every later sum of lengths is part of the tally's, so none of them can overflow.
+fn checked_total(total: Yards, yards: Length) -> Yards {
+  total.checked_add(yards) else fail BadRow { problem: "there are too many yards to add up" }
 }
 
 // A name may be repeated if its column is ignored. The reader allows that only of a blank name.
@@ -130,7 +134,10 @@ pub fn parse(text: Str) -> List<MeasuredRoll> {
     tidy = tidied(text)
     var reader = csv.named_reader(tidy, ',')
     while reader.next() {
-      tally.add(reader.decode<Row>(csv.RecordOptions { trim_cells: true }), reader.line)
+      row = reader.decode<Row>(csv.RecordOptions { trim_cells: true })
+      tally.add(row) catch bad {
+        fail BadInput { message: "{bad.problem}, on line {reader.line}" }
+      }
     }
   } catch e {
     fail match e {

@@ -15,6 +15,18 @@ pub type Name = Text
   where not as_seen(it).is_empty(), "can't be blank",
     not it.chars.any(char => char.is_unsafe_to_print()), "can't have control characters"
 
+// Says why a name can't be a new roll's, if it can't.
+pub fn problem_with_new(name: Str) -> Text? {
+  if not has_letter_or_digit(name) { return "the roll name {name} has no letter or digit" }
+  if is_summary(name) { return "{name} is a total or an average, not a roll" }
+  none
+}
+
+// Says why a name that has the same key as a known roll's can't be taken for it, if it can't.
+pub fn problem_with_repeated(known: Str, name: Str) -> Text? {
+  if as_seen(known) == as_seen(name) { none } else { "roll {known} is also spelled {name}" }
+}
+
 const blank_braille_cell: Char = '\u{2800}'
 
 fn is_hyphen(char: Char) -> Bool { char is '-' | '\u{2010}' | '\u{2011}' }
