@@ -41,12 +41,8 @@ fn Grouping.new(graph: Graph, seed: Int) -> Grouping {
     groups: List.filled_by(graph.size(), roll => Group.filled(1, roll)),
     lengths: graph.lengths,
     group_of: List.filled_by(graph.size(), roll => roll),
-    sold: graph.lengths.sum(length => sellable(length, graph.min_lot)),
+    sold: graph.lengths.sum(length => graph.sellable(length)),
   }
-}
-
-pub fn sellable(length: Int, min_lot: Int) -> Int {
-  if length >= min_lot { length } else { 0 }
 }
 
 // A short group sells nothing, but it's given a worth that grows with the square of its length.
@@ -59,7 +55,7 @@ fn worth(length: Int, min_lot: Int) -> F64 {
 fn Grouping.resize(edit self, group: Size, change: Int) {
   (before, after) = (@lengths[group], @lengths[group] + change)
   @lengths[group] = after
-  @sold += sellable(after, @graph.min_lot) - sellable(before, @graph.min_lot)
+  @sold += @graph.sellable(after) - @graph.sellable(before)
   @gain += worth(after, @graph.min_lot) - worth(before, @graph.min_lot)
 }
 

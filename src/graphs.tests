@@ -1,5 +1,4 @@
 // Helpers for testing the search.
-import bitset { BitSet }
 import random
 import ./matches { Graph, Group }
 
@@ -9,8 +8,6 @@ pub fn random_graph(seed: Int, size: Size, percent: Int, min_lot: Int) -> Graph 
   lengths = List.filled_by(size, _ => 1 + rng.below(9))
   Graph(lengths, min_lot, (_, _) => rng.below(100) < percent)
 }
-
-pub fn every_roll(graph: Graph) -> BitSet { BitSet.new().complement(graph.size()) }
 
 // Returns what these lots sell, or none if they break a rule.
 pub fn sold_by(graph: Graph, lots: [Group]) -> Int? {

@@ -77,19 +77,32 @@ pub fn Graph.of_rolls(rolls: [Roll], terms: Terms) -> Graph {
 
 pub fn Graph.size(self) -> Size { @lengths.size }
 
+pub fn Graph.every_roll(self) -> BitSet { BitSet.new().complement(@size()) }
+
 pub fn Graph.length_of(self, group: [Size]) -> Int {
   claim result == @exact_length(group)
 
   group.sum(roll => @lengths[roll])
 }
 
-// This is `length_of` for proofs, in which it can't overflow or panic.
+pub fn Graph.total_length(self, groups: [Group]) -> Int {
+  claim result == @exact_total(groups)
+
+  groups.sum(group => @length_of(group))
+}
+
+// These are `length_of` and `total_length` for proofs, in which they can't overflow or panic.
 pub spec fn Graph.exact_length(self, group: [Size]) -> Int {
   group.sum(roll => @lengths.get(roll) else 0)
 }
 
 pub spec fn Graph.exact_total(self, groups: [Group]) -> Int {
   groups.sum(group => @exact_length(group))
+}
+
+// A group sells all of its length if it's long enough to be a lot, and otherwise nothing.
+pub fn Graph.sellable(self, length: Int) -> Int {
+  if length >= @min_lot { length } else { 0 }
 }
 
 pub fn Graph.fits(self, roll: Size, group: [Size]) -> Bool {

@@ -13,6 +13,13 @@ fn chain() -> Graph {
   Graph([10, 20, 30, 40, 50], 1, (first, second) => second == first + 1)
 }
 
+test "a graph gives all of its rolls, and what some groups of them measure and sell" {
+  graph = Graph([10, 20, 30], 30, (_, _) => true)
+  expect graph.every_roll().list() == [0, 1, 2]
+  expect graph.total_length([[0], [1, 2]]) == 60 and graph.total_length([]) == 0
+  expect graph.sellable(29) == 0 and graph.sellable(30) == 30
+}
+
 test "a family is linked only through the rolls that are given" {
   expect chain().families(BitSet.of([0, 1, 2, 3, 4])) == [[0, 1, 2, 3, 4]]
   expect chain().families(BitSet.of([0, 1, 3, 4])) == [[0, 1], [3, 4]]

@@ -6,7 +6,6 @@
 // rolls.
 import bitset { BitSet }
 import random
-import ./annealing { sellable }
 import ./matches { Graph, Group }
 
 // These were tried on made-up dye runs.
@@ -14,14 +13,16 @@ const steps_per_roll = 20     // in each attempt
 const max_temperature = 1.0   // in lengths of an average roll
 const shortage_penalty = 3.0  // for each yard that a lot lacks, in yards
 
-data Lot { rolls: BitSet = BitSet.new(), length: Int = 0 }
+// Its rolls all match, but it may be too short to sell.
+data DraftLot { rolls: BitSet = BitSet.new(), length: Int = 0 }
+
 data Move { roll: Size, from: Size? }
 
-// The rolls in each of a draft's lots all match, but a lot may be too short to sell.
+// The lots of one attempt.
 type Draft {
   graph: read Graph,
   rng: random.Rng,
-  lots: List<Lot>,
+  lots: List<DraftLot>,
   lot_of: List<Size?>,  // none for a leftover
   leftovers: BitSet,
   sold: Int = 0,
@@ -35,9 +36,9 @@ fn Draft.new(graph: Graph, groups: [Group], seed: u64) -> Draft {
   var draft = Draft {
     graph,
     rng: random.new(seed),
-    lots: groups.map(_ => Lot {}),
+    lots: groups.map(_ => DraftLot {}),
     lot_of: graph.lengths.map(_ => none),
-    leftovers: graph.left_over_by([]),
+    leftovers: graph.every_roll(),
   }
 
   for lot, group in groups {
@@ -59,7 +60,7 @@ fn worth(length: Int, min_lot: Int) -> F64 {
 fn Draft.resize(edit self, lot: Size, change: Int) {
   (before, after) = (@lots[lot].length, @lots[lot].length + change)
   @lots[lot].length = after
-  @sold += sellable(after, @graph.min_lot) - sellable(before, @graph.min_lot)
+  @sold += @graph.sellable(after) - @graph.sellable(before)
   @gain += worth(after, @graph.min_lot) - worth(before, @graph.min_lot)
 }
 
@@ -178,7 +179,7 @@ fn starting_groups(graph: Graph, best: [Group], edit rng: random.Rng) -> List<Gr
 // Returns the best lots that it came across, if they sell more than these do. It stops once it has
 // done `budget` of work, so the same arguments always give the same lots.
 pub fn better_lots(graph: Graph, lots: [Group], budget: Int) -> List<Group>? {
-  (total, sold_before) = (graph.lengths.sum(), lots.sum(lot => graph.length_of(lot)))
+  (total, sold_before) = (graph.lengths.sum(), graph.total_length(lots))
   steps = steps_per_roll * graph.size()
   var rng = random.new(0), best = copy lots, sold = sold_before, work = 0
   while work < budget and sold < total {

@@ -1,3 +1,4 @@
+import ./annealing
 import ./exhaustive
 import ./graphs { random_graph, scattered_graph, sold_by }
 
@@ -10,7 +11,7 @@ test "any lots that it returns keep the rules, and sell more" (
   graph = random_graph(seed, size % 80, percent % 101, min_lot % 60)
   rough = annealing.good_lots(graph, steps_per_roll: 1)
   better = better_lots(graph, rough, 10_000) else return
-  expect sold_by(graph, better) is some(sold) and sold > rough.sum(lot => graph.length_of(lot))
+  expect sold_by(graph, better) is some(sold) and sold > graph.total_length(rough)
 }
 
 test "on small dye runs, it gets from no lots to the best, and no further" {

@@ -51,9 +51,7 @@ pub fn find_lots(
       improved(part, annealed, family.size * reshaping_work_per_roll(hopeful_count))
     }
 
-    if not is_exact {
-      shortfall += part.lengths.sum() - found.sum(lot => part.length_of(lot))
-    }
+    if not is_exact { shortfall += part.lengths.sum() - part.total_length(found) }
 
     spec sold_before = graph.exact_total(lots)
     for done, lot in found {
@@ -110,7 +108,7 @@ fn improved(graph: Graph, lots: List<Group>, budget: Int) -> List<Group> {
 
   reshaped = reshaping.better_lots(graph, lots, budget) else return lots
   better = polished(graph, reshaped)
-  gain = better.sum(lot => graph.length_of(lot)) - lots.sum(lot => graph.length_of(lot))
+  gain = graph.total_length(better) - graph.total_length(lots)
   if gain > 0 { better } else { lots }
 }
 

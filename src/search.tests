@@ -1,12 +1,12 @@
 import random
 import ./graphs {
-  Shaded, best_of_all, best_of_cuts, every_lot, every_roll, off_shade_graph, random_graph,
-  scattered_graph, sold_by,
+  Shaded, best_of_all, best_of_cuts, every_lot, off_shade_graph, random_graph, scattered_graph,
+  sold_by,
 }
 
 test "small runs get the best grouping there is" (seed: u32, size: u8, percent: u8, min_lot: u8) {
   graph = random_graph(seed, size % 8, 10 + percent % 91, min_lot % 25)
-  found = find_lots(graph, every_roll(graph))
+  found = find_lots(graph, graph.every_roll())
   (sold, lot_count) = best_of_all(graph)
   expect sold_by(graph, found.lots) == sold and found.lots.size == lot_count
   expect found.shortfall == 0
@@ -14,7 +14,7 @@ test "small runs get the best grouping there is" (seed: u32, size: u8, percent: 
 
 test "the shortfall of an approximate search is never understated" {
   graph = scattered_graph(each(0..10), 14, 1.3, 300)
-  found = find_lots(graph, every_roll(graph), exact_up_to: 0)
+  found = find_lots(graph, graph.every_roll(), exact_up_to: 0)
   sold = sold_by(graph, found.lots) else panic("the lots break a rule")
   best = sold_by(graph, exhaustive.best_lots(graph)) else panic("the best lots break a rule")
   expect sold <= best <= sold + found.shortfall
@@ -23,9 +23,9 @@ test "the shortfall of an approximate search is never understated" {
 test "an approximate search counts each leftover that some lot could have held" {
   // Only two of the first three rolls can be sold, and the fourth matches nothing.
   graph = Graph([50, 60, 70, 80], 100, (first, second) => second == first + 1 and second < 3)
-  expect find_lots(graph, every_roll(graph), exact_up_to: 0)
+  expect find_lots(graph, graph.every_roll(), exact_up_to: 0)
     == Found { lots: [[1, 2]], shortfall: 50 }
-  expect find_lots(graph, every_roll(graph)) == Found { lots: [[1, 2]], shortfall: 0 }
+  expect find_lots(graph, graph.every_roll()) == Found { lots: [[1, 2]], shortfall: 0 }
 }
 
 test "the shortfall adds up every large family's leftovers, and no small family's" {
@@ -33,7 +33,7 @@ test "the shortfall adds up every large family's leftovers, and no small family'
   lengths = [51, 60, 60, 60, 60, 52, 60, 60, 54, 60, 60, 60, 60]
   graph = Graph(lengths, 100, (first, second) => second == first + 1 and second is not 5 | 8)
   (exact_up_to, shortfall) = each((2, 51 + 52 + 54), (3, 51 + 54), (4, 51 + 54), (5, 0))
-  found = find_lots(graph, every_roll(graph), exact_up_to)
+  found = find_lots(graph, graph.every_roll(), exact_up_to)
   expect sold_by(graph, found.lots) == 600 and found.shortfall == shortfall
 }
 
@@ -45,16 +45,16 @@ test "an approximate search's ceiling is every roll that's in some lot" (
   min_lot: u8,
 ) {
   graph = random_graph(seed, 8, 15 + percent % 40, 8 + min_lot % 12)
-  found = find_lots(graph, every_roll(graph), exact_up_to: 0)
+  found = find_lots(graph, graph.every_roll(), exact_up_to: 0)
   hopeful = Set.of(every_lot(graph).flat_map(lot => lot)).keys()
   expect sold_by(graph, found.lots) == graph.length_of(hopeful) - found.shortfall
 }
 
 test "a roll isn't dropped just because the search for its lot gave up" {
   graph = Graph(List.filled(210, 50), 210 * 50, (_, _) => true)
-  expect lot_around(graph, 0, every_roll(graph)) == :gave_up
-  expect find_lots(graph, every_roll(graph))
-    == Found { lots: [every_roll(graph).list()], shortfall: 0 }
+  expect lot_around(graph, 0, graph.every_roll()) == :gave_up
+  expect find_lots(graph, graph.every_roll())
+    == Found { lots: [graph.every_roll().list()], shortfall: 0 }
 }
 
 test "a roll that isn't available is in no lot" {
@@ -65,13 +65,13 @@ test "a roll that isn't available is in no lot" {
 
 test "many rolls that all match make one lot" {
   graph = Graph(List.filled(60, 50), each(0, 50, 200, 3_000), (_, _) => true)
-  expect find_lots(graph, every_roll(graph))
-    == Found { lots: [every_roll(graph).list()], shortfall: 0 }
+  expect find_lots(graph, graph.every_roll())
+    == Found { lots: [graph.every_roll().list()], shortfall: 0 }
 }
 
 test "a run that can all be sold is, however many rolls a lot takes" {
   graph = off_shade_graph(each(0..3), each(2, 3, 4), each(8, 20, 35, 55))
-  expect sold_by(graph, find_lots(graph, every_roll(graph)).lots) == graph.lengths.sum()
+  expect sold_by(graph, find_lots(graph, graph.every_roll()).lots) == graph.lengths.sum()
 }
 
 test "a run of a few long lots sells as much as cutting it by shade, in any order" {
@@ -95,7 +95,7 @@ test "a run of a few long lots sells as much as cutting it by shade, in any orde
     (rolls[first].shade - rolls[second].shade).abs() <= reach
   })
 
-  expect sold_by(graph, find_lots(graph, every_roll(graph)).lots) is some(sold) and sold >= best
+  expect sold_by(graph, find_lots(graph, graph.every_roll()).lots) is some(sold) and sold >= best
 }
 
 // These are what annealing and polishing find without reshaping.
@@ -103,7 +103,7 @@ test "a large run never sells less than it used to" {
   (min_lot, before) =
     each((400, 11_707), (800, 11_129), (1_000, 10_009), (1_200, 9_514), (1_500, 7_669))
   graph = scattered_graph(min_lot, 150, 1.3, min_lot)
-  expect sold_by(graph, find_lots(graph, every_roll(graph)).lots) is some(sold) and sold >= before
+  expect sold_by(graph, find_lots(graph, graph.every_roll()).lots) is some(sold) and sold >= before
 }
 
 test "polishing makes a lot of leftovers that add up to one" {
@@ -114,7 +114,7 @@ test "polishing makes a lot of leftovers that add up to one" {
 test "a roll that's in no lot adds nothing to the shortfall, even among many matches" {
   // These are eight sets of five, and a roll matches all but its own set. So a lot has eight rolls.
   graph = Graph(List.filled(40, 50), 9 * 50, (first, second) => first % 8 != second % 8)
-  expect find_lots(graph, every_roll(graph)) == Found { lots: [], shortfall: 0 }
+  expect find_lots(graph, graph.every_roll()) == Found { lots: [], shortfall: 0 }
 }
 
 test "polishing keeps the rules, and leaves over no roll that fits a lot" (
@@ -125,7 +125,7 @@ test "polishing keeps the rules, and leaves over no roll that fits a lot" (
   graph = random_graph(seed, 25, percent % 101, min_lot % 30)
   rough = annealing.good_lots(graph, steps_per_roll: 1)
   lots = polished(graph, rough)
-  expect sold_by(graph, lots) is some(sold) and sold >= rough.sum(lot => graph.length_of(lot))
+  expect sold_by(graph, lots) is some(sold) and sold >= graph.total_length(rough)
   for roll in 0..graph.size() {
     expect lots.any(lot => lot.has(roll)) or not lots.any(lot => graph.fits(roll, lot))
   }

@@ -52,8 +52,7 @@ pub fn sort_rolls(rolls: [Roll], terms: Terms) -> Sorted uses nothing {
   }
 
   // The shortfall is measured from the search's lots, so it would be too low if they shared a roll.
-  if plan.lots.sum(lot => total_yards(lot.rolls).units)
-      != found.lots.sum(lot => graph.length_of(lot)) {
+  if plan.lots.sum(lot => total_yards(lot.rolls).units) != graph.total_length(found.lots) {
     panic("the search counted fabric that the plan doesn't sell")
   }
 
