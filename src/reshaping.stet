@@ -13,6 +13,16 @@ const steps_per_roll = 20     // in each attempt
 const max_temperature = 1.0   // in lengths of an average roll
 const shortage_penalty = 3.0  // for each yard that a lot lacks, in yards
 
+// Work is roughly a count of operations on sets. It stands in for a clock, so that a run repeats.
+const usual_work_per_run = 15_000_000  // about a quarter of a second
+const most_work_per_roll = 150_000     // a small run needs less than the usual
+const least_work_per_roll = 8_000      // a large one gets more, though less than annealing takes
+
+// Returns a family's share of a run's work.
+pub fn budget_for(family: Graph, rolls_in_run: Size) -> Int {
+  family.size() * (usual_work_per_run / rolls_in_run).clamp(least_work_per_roll, most_work_per_roll)
+}
+
 // Its rolls all match, but it may be too short to sell.
 data DraftLot { rolls: BitSet = BitSet.new(), length: Int = 0 }
 
@@ -28,7 +38,7 @@ type Draft {
   sold: Int = 0,
   moves: List<Move> = [],  // what the current step has done, so that it can be undone
   gain: F64 = 0.0,         // and how much worth it has added
-  work: Int = 0,           // roughly how many operations on sets it has done, in place of a clock
+  work: Int = 0,           // how much of the budget this attempt has used
 }
 
 // Starts from these groups, and lengthens each as it can. The last gets first choice.

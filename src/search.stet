@@ -3,11 +3,10 @@
 part proofs/search
 
 import bitset { BitSet }
-import ./annealing
 import ./exhaustive
+import ./large_family
 import ./lot_finder { lot_around }
 import ./matches { Graph, Group }
-import ./reshaping
 import ./rivals {
   Rival, is_allowed, is_made_from, is_sold, length_if, lot_length, lot_of, total_sold,
 }
@@ -47,8 +46,7 @@ pub fn find_lots(
     found = if is_exact {
       exhaustive.best_lots(part)
     } else {
-      annealed = polished(part, annealing.good_lots(part))
-      improved(part, annealed, family.size * reshaping_work_per_roll(hopeful_count))
+      large_family.good_lots(part, rolls_in_run: hopeful_count)
     }
 
     if not is_exact { shortfall += part.lengths.sum() - part.total_length(found) }
@@ -94,49 +92,4 @@ fn without_hopeless(graph: Graph, take rolls: BitSet) -> BitSet {
   }
 
   rolls
-}
-
-// A run's rolls share about a quarter of a second's work. A small run needs less than that, and a
-// large one gets more, though still less than it takes to anneal.
-fn reshaping_work_per_roll(roll_count: Size) -> Int {
-  (15_000_000 / roll_count).clamp(8_000, 150_000)
-}
-
-// Reshaping only follows annealing, and never replaces it, so it can't cost any run a yard.
-fn improved(graph: Graph, lots: List<Group>, budget: Int) -> List<Group> {
-  claim result == lots or graph.exact_total(result) > graph.exact_total(lots)
-
-  reshaped = reshaping.better_lots(graph, lots, budget) else return lots
-  better = polished(graph, reshaped)
-  gain = graph.total_length(better) - graph.total_length(lots)
-  if gain > 0 { better } else { lots }
-}
-
-// Makes the improvements that a dyer would spot, and that a random search can miss.
-fn polished(graph: Graph, take lots: List<Group>) -> List<Group> {
-  var leftovers = graph.left_over_by(lots)
-  for roll in leftovers.list() {
-    if leftovers.has(roll) and lot_around(graph, roll, leftovers) is :found(lot) {
-      leftovers.remove_all(BitSet.of(lot))
-      lots.push(lot)
-    }
-  }
-
-  for roll in leftovers.list() {
-    if lots.find_where(lot => graph.fits(roll, lot)) is some(at) { lots[at].push(roll) }
-  }
-
-  // Annealing doesn't mind how many lots there are, but a buyer would rather have a few long ones.
-  lots.sort_by(lot => -graph.length_of(lot))
-  for at in reverse 0..lots.size { share_out(graph, edit lots, at) }
-  lots
-}
-
-// Moves a lot's rolls into the other lots and removes it, if every one of them fits somewhere.
-// They match each other already, so several can go to the same lot.
-fn share_out(graph: Graph, edit lots: List<Group>, at: Size) {
-  rolls = lots.remove(at)
-  homes = rolls.filter_map(roll => lots.find_where(lot => graph.fits(roll, lot)))
-  if homes.size < rolls.size { return lots.insert(at, rolls) }
-  for index, roll in rolls { lots[homes[index]].push(roll) }
 }

@@ -98,7 +98,7 @@ test "a run of a few long lots sells as much as cutting it by shade, in any orde
   expect sold_by(graph, find_lots(graph, graph.every_roll()).lots) is some(sold) and sold >= best
 }
 
-// These are what annealing and polishing find without reshaping.
+// These figures are what annealing's lots sell once they're filled and merged, with no reshaping.
 test "a large run never sells less than it used to" {
   (min_lot, before) =
     each((400, 11_707), (800, 11_129), (1_000, 10_009), (1_200, 9_514), (1_500, 7_669))
@@ -106,27 +106,8 @@ test "a large run never sells less than it used to" {
   expect sold_by(graph, find_lots(graph, graph.every_roll()).lots) is some(sold) and sold >= before
 }
 
-test "polishing makes a lot of leftovers that add up to one" {
-  graph = Graph([100, 60, 40], 100, (first, _) => first == 1)
-  expect polished(graph, [[0]]) == [[0], [1, 2]]
-}
-
 test "a roll that's in no lot adds nothing to the shortfall, even among many matches" {
   // These are eight sets of five, and a roll matches all but its own set. So a lot has eight rolls.
   graph = Graph(List.filled(40, 50), 9 * 50, (first, second) => first % 8 != second % 8)
   expect find_lots(graph, graph.every_roll()) == Found { lots: [], shortfall: 0 }
-}
-
-test "polishing keeps the rules, and leaves over no roll that fits a lot" (
-  seed: u32,
-  percent: u8,
-  min_lot: u8,
-) {
-  graph = random_graph(seed, 25, percent % 101, min_lot % 30)
-  rough = annealing.good_lots(graph, steps_per_roll: 1)
-  lots = polished(graph, rough)
-  expect sold_by(graph, lots) is some(sold) and sold >= graph.total_length(rough)
-  for roll in 0..graph.size() {
-    expect lots.any(lot => lot.has(roll)) or not lots.any(lot => graph.fits(roll, lot))
-  }
 }
