@@ -12,6 +12,17 @@ pub data Terms {
   reserved: Set<Text> = Set(),  // the rolls that aren't for sale, each by its exact name
 }
 
+// Why a roll can't go in a lot.
+pub type Exclusion = uneven(Pair) | off_shade(Deviation) | reserved
+
+// This alone decides which rolls may go in a lot. If a roll has several reasons, the first counts.
+pub fn Terms.exclusion_of(self, roll: Roll) -> Exclusion? {
+  if @reason_to_hold(roll) is some(reason) { return :uneven(reason) }
+  if @off_shade_swatch(roll) is some(reason) { return :off_shade(reason) }
+  if @reserved.has(roll.name) { return :reserved }
+  none
+}
+
 // Returns the two swatches for which a roll is held back, or none if it's even enough to sell.
 pub fn Terms.reason_to_hold(self, roll: Roll) -> Pair? {
   claim (result is none) == is_even(roll, @swatch_tolerance)
@@ -179,14 +190,15 @@ pub fn Plan.from_proposal(rolls: [Roll], terms: Terms, proposal: Proposal) -> Pl
         + held.sum(each => each.roll.yards.units)
       == hundredths(rolls[..at])
 
-    if terms.reason_to_hold(roll) is some(reason) {
-      held.push(HeldRoll { roll, reason })
-    } else if terms.off_shade_swatch(roll) is some(reason) {
-      off_shade.push(OffShadeRoll { roll, reason })
-    } else if proposal.lot_numbers[at] is some(number) and not terms.reserved.has(roll.name) {
-      groups[number].push(roll)
-    } else {
-      leftovers.push(roll)
+    match terms.exclusion_of(roll) {
+      some(:uneven(reason)) => held.push(HeldRoll { roll, reason })
+      some(:off_shade(reason)) => off_shade.push(OffShadeRoll { roll, reason })
+      some(:reserved) => leftovers.push(roll)
+      none => if proposal.lot_numbers[at] is some(number) {
+        groups[number].push(roll)
+      } else {
+        leftovers.push(roll)
+      }
     }
   }
 

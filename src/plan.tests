@@ -60,6 +60,14 @@ test "a roll that's exactly at the standard's limit isn't off shade" {
     == Deviation { swatch: 1, distance: 0.51 }
 }
 
+test "a roll is kept out of the lots for being uneven, or else off shade, or else reserved" {
+  reserving = Terms { ..with_standard, reserved: Set.of(["A"]) }
+  expect reserving.exclusion_of(gray("A", 50, [55.0, 56.0])) is some(:uneven(_))
+  expect reserving.exclusion_of(gray("A", 50, [55.0])) is some(:off_shade(_))
+  expect reserving.exclusion_of(gray("A", 50, [50.0])) is some(:reserved)
+  expect reserving.exclusion_of(gray("B", 50, [50.0])) is none
+}
+
 test "a roll beyond the limit is off shade whatever is proposed, unless it's uneven" {
   rolls = [
     gray("A", 100, [50.0]),

@@ -32,11 +32,7 @@ pub fn sort_rolls(rolls: [Roll], terms: Terms) -> Sorted uses nothing {
       if may_be_sold(rolls[done], terms) { available.has(done) }
     }
 
-    if terms.reason_to_hold(roll) is none
-        and terms.off_shade_swatch(roll) is none
-        and not terms.reserved.has(roll.name) {
-      available.add(at)
-    }
+    if terms.exclusion_of(roll) is none { available.add(at) }
   }
 
   graph = Graph.of_rolls(rolls, terms)
@@ -75,6 +71,7 @@ pub spec fn is_acceptable(rival: Rival, rolls: [Roll], terms: Terms) -> Bool {
     }
 }
 
+// This says again what `Terms.exclusion_of` decides, so that a slip there fails the proof.
 spec fn may_be_sold(roll: Roll, terms: Terms) -> Bool {
   is_even(roll, terms.swatch_tolerance)
     and is_on_shade(roll, terms.standard)
