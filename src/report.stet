@@ -10,23 +10,26 @@ import ./standard { Standard }
 pub fn text(sorted: Sorted, white: Illuminant) -> Text {
   plan = sorted.plan
   terms = plan.terms
-  var sections: List<Text> = [heading(plan, white)]
-  for at, lot in plan.lots { sections.push(lot_section(at + 1, lot, terms)) }
-  if not plan.leftovers.is_empty() {
-    sections.push("Left over: {amount(plan.leftovers)}\n{roll_table(plan.leftovers, terms)}")
+  var sections: List<Text> = [heading(terms, white)]
+  for at, lot in plan.lots {
+    rows = color_rows(lot.rolls, terms.standard)
+    sections.push(section("Lot {at + 1}", rows, terms.reserved, lot_remarks(lot, terms.standard)))
   }
 
-  if terms.standard is some(standard) and not plan.off_shade.is_empty() {
-    sections.push(off_shade_section(plan.off_shade, standard, terms))
+  unsold = [
+    ("Left over", color_rows(plan.leftovers, terms.standard)),
+    ("Off shade", off_shade_rows(plan.off_shade, terms.standard)),
+    ("Held back", held_rows(plan.held, terms)),
+  ]
+  for (label, rows) in unsold {
+    if not rows.is_empty() { sections.push(section(label, rows, terms.reserved)) }
   }
 
-  if not plan.held.is_empty() { sections.push(held_section(plan.held, terms)) }
   sections.push(totals(plan) + verdict(sorted.shortfall))
   sections.join("\n")
 }
 
-fn heading(plan: Plan, white: Illuminant) -> Text {
-  terms = plan.terms
+fn heading(terms: Terms, white: Illuminant) -> Text {
   var lines = "Tolerance: {terms.tolerance} between rolls, {terms.swatch_tolerance} within a roll"
     + " (CIEDE2000, {white.title})\nSmallest lot: {yards_text(terms.min_lot)}\n"
   if terms.standard is some(standard) {
@@ -36,39 +39,45 @@ fn heading(plan: Plan, white: Illuminant) -> Text {
   lines
 }
 
-fn lot_section(number: Int, lot: Lot, terms: Terms) -> Text {
-  var title = "Lot {number}: {amount(lot.rolls)}"
+// A roll, and what its section says of it after its name and length.
+data Row { roll: Roll, details: Text }
+
+fn section(label: Str, rows: [Row], reserved: Set<Text>, remarks: Str = "") -> Text {
+  "{label}: {amount(rows.map(row => row.roll))}{remarks}\n{roll_table(rows, reserved)}"
+}
+
+fn roll_table(rows: [Row], reserved: Set<Text>) -> Text {
+  var cells = List<List<Text>>()
+  for row in rows {
+    mark = if reserved.has(row.roll.name) { "  reserved" } else { "" }
+    cells.push([row.roll.name, yards_text(row.roll.yards), row.details + mark])
+  }
+
+  indented(unicode.format_table(cells, [:left, :right]))
+}
+
+fn lot_remarks(lot: Lot, standard: Standard?) -> Text {
+  var remarks = ""
   if lot.worst_match is some(worst) {
     (first, second) = (lot.rolls[worst.first], lot.rolls[worst.second])
-    title.add(", worst match {worst.difference} between {first.name} and {second.name}")
+    remarks.add(", worst match {worst.difference} between {first.name} and {second.name}")
   }
 
-  if terms.standard is some(standard) {
+  if standard is some(approved) {
     farthest =
-      lot.rolls.map(roll => standard.distance_of(roll)).max() else panic("a lot has a roll")
-    title.add(", up to {distance_text(farthest)}")
+      lot.rolls.map(roll => approved.distance_of(roll)).max() else panic("a lot has a roll")
+    remarks.add(", up to {distance_text(farthest)}")
   }
 
-  "{title}\n{roll_table(lot.rolls, terms)}"
+  remarks
 }
 
-fn roll_table(rolls: [Roll], terms: Terms) -> Text {
-  var rows = List<List<Text>>()
-  for roll in rolls {
-    var shade = average_color(roll)
-    if terms.standard is some(standard) {
-      shade.add("  {distance_text(standard.distance_of(roll))}")
-    }
-
-    rows.push(roll_row(roll, shade, terms))
-  }
-
-  indented(unicode.format_table(rows, [:left, :right]))
-}
-
-fn roll_row(roll: Roll, details: Str, terms: Terms) -> List<Text> {
-  mark = if terms.reserved.has(roll.name) { "  reserved" } else { "" }
-  [roll.name, yards_text(roll.yards), details + mark]
+fn color_rows(rolls: [Roll], standard: Standard?) -> List<Row> {
+  rolls.map(roll => {
+    var details = average_color(roll)
+    if standard is some(approved) { details.add("  {distance_text(approved.distance_of(roll))}") }
+    Row { roll, details }
+  })
 }
 
 // This shows which way a roll's color leans. It plays no part in the sorting.
@@ -90,17 +99,14 @@ fn coordinate_text(value: F64) -> Text {
   (if digits == "-0.00" { "0.00" } else { digits }).pad_start(6)
 }
 
-fn off_shade_section(off_shade: [OffShadeRoll], standard: Standard, terms: Terms) -> Text {
-  var rows = List<List<Text>>()
-  for each in off_shade {
-    var reason = "its swatch {each.reason.swatch + 1} is {distance_text(each.reason.distance)}"
-    ways = directions(each.roll.swatches[each.reason.swatch], standard.color)
-    if not ways.is_empty() { reason.add(": {ways.join(", ")}") }
-    rows.push(roll_row(each.roll, reason, terms))
-  }
-
-  table = indented(unicode.format_table(rows, [:left, :right]))
-  "Off shade: {amount(off_shade.map(each => each.roll))}\n{table}"
+fn off_shade_rows(off_shade: [OffShadeRoll], standard: Standard?) -> List<Row> {
+  off_shade.map(each => {
+    approved = standard else panic("no roll is off shade without a standard")
+    var details = "its swatch {each.reason.swatch + 1} is {distance_text(each.reason.distance)}"
+    ways = directions(each.roll.swatches[each.reason.swatch], approved.color)
+    if not ways.is_empty() { details.add(": {ways.join(", ")}") }
+    Row { roll: each.roll, details }
+  })
 }
 
 // The ways in which a swatch differs from the standard, such as "3.40 darker".
@@ -122,20 +128,16 @@ fn directions(swatch: Lab, approved: Lab) -> List<Text> {
   ways
 }
 
-fn held_section(held: [HeldRoll], terms: Terms) -> Text {
-  var rows = List<List<Text>>()
-  for each in held {
+fn held_rows(held: [HeldRoll], terms: Terms) -> List<Row> {
+  held.map(each => {
     swatches = "its swatches {each.reason.first + 1} and {each.reason.second + 1}"
-    var reason = "{swatches} differ by {each.reason.difference}"
+    var details = "{swatches} differ by {each.reason.difference}"
     if terms.off_shade_swatch(each.roll) is some(farthest) {
-      reason.add(", and it's {distance_text(farthest.distance)}")
+      details.add(", and it's {distance_text(farthest.distance)}")
     }
 
-    rows.push(roll_row(each.roll, reason, terms))
-  }
-
-  table = indented(unicode.format_table(rows, [:left, :right]))
-  "Held back: {amount(held.map(each => each.roll))}\n{table}"
+    Row { roll: each.roll, details }
+  })
 }
 
 fn totals(plan: Plan) -> Text {

@@ -110,7 +110,7 @@ test "a distance follows two spaces, even if another row's color is wider" {
   colors = [Lab { l: 30.0, a: 70.0, b: -99.9 }, Lab { l: 30.0, a: 70.0, b: -100.1 }]
   rolls = colors.map(color => Roll { name: "A", yards: 60, swatches: [color] })
   standard = Standard { color: colors[0], tolerance: 1 }
-  expect roll_table(rolls, Terms { ..terms, standard }).contains("-99.90  0.00 from the standard\n")
+  expect roll_table(color_rows(rolls, standard), Set()).contains("-99.90  0.00 from the standard\n")
 }
 
 test "a reserved roll's row says so, and one that's uneven or off shade keeps its reason" {
