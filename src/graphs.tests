@@ -76,18 +76,18 @@ pub fn planted_graph(seed: Int, lot_count: Size, percent: Int) -> Graph {
   })
 }
 
-// Rolls that can all be sold, though each lot needs its share of those that are on shade. The rest
-// are off shade, in a different way for each lot.
-pub fn off_shade_graph(seed: Int, lot_count: Size, lot_size: Size) -> Graph {
+// Rolls that can all be sold. Each lot has a few outliers, which don't match those of the other
+// lots, and it needs its share of the remaining rolls, which match everything.
+pub fn outlier_graph(seed: Int, lot_count: Size, lot_size: Size) -> Graph {
   var rng = random.new(seed)
   lengths = List.filled_by(lot_count * lot_size, _ => rng.between(40, 120))
   var planted = List.filled(lot_count, 0)
   for roll, length in lengths { planted[roll % lot_count] += length }
 
-  off_shade = lot_count * (1 + rng.below(3))
+  outlier_count = lot_count * (1 + rng.below(3))
   min_lot = (planted.min() else panic("there's a lot")) * 9 / 10
   Graph(lengths, min_lot, (first, second) => {
-    first % lot_count == second % lot_count or second >= off_shade
+    first % lot_count == second % lot_count or second >= outlier_count
   })
 }
 

@@ -1,6 +1,6 @@
 import random
 import ./graphs {
-  Shaded, best_of_all, best_of_cuts, every_lot, off_shade_graph, random_graph, scattered_graph,
+  Shaded, best_of_all, best_of_cuts, every_lot, outlier_graph, random_graph, scattered_graph,
   sold_by,
 }
 
@@ -70,7 +70,7 @@ test "many rolls that all match make one lot" {
 }
 
 test "a run that can all be sold is, however many rolls a lot takes" {
-  graph = off_shade_graph(each(0..3), each(2, 3, 4), each(8, 20, 35, 55))
+  graph = outlier_graph(each(0..3), each(2, 3, 4), each(8, 20, 35, 55))
   expect sold_by(graph, find_lots(graph, graph.every_roll()).lots) == graph.lengths.sum()
 }
 
@@ -99,7 +99,7 @@ test "a run of a few long lots sells as much as cutting it by shade, in any orde
 }
 
 // These figures are what annealing's lots sell once they're filled and merged, with no reshaping.
-test "a large run never sells less than it used to" {
+test "a large run sells at least as much as annealing alone finds" {
   (min_lot, before) =
     each((400, 11_707), (800, 11_129), (1_000, 10_009), (1_200, 9_514), (1_500, 7_669))
   graph = scattered_graph(min_lot, 150, 1.3, min_lot)
