@@ -100,10 +100,11 @@ test "a run of a few long lots sells as much as cutting it by shade, in any orde
 
 // These figures are what annealing's lots sell once they're filled and merged, with no reshaping.
 test "a large run sells at least as much as annealing alone finds" {
-  (min_lot, before) =
+  (min_lot, annealed) =
     each((400, 11_707), (800, 11_129), (1_000, 10_009), (1_200, 9_514), (1_500, 7_669))
   graph = scattered_graph(min_lot, 150, 1.3, min_lot)
-  expect sold_by(graph, find_lots(graph, graph.every_roll()).lots) is some(sold) and sold >= before
+  found = find_lots(graph, graph.every_roll())
+  expect sold_by(graph, found.lots) is some(sold) and sold >= annealed
 }
 
 test "a roll that's in no lot adds nothing to the shortfall, even among many matches" {
