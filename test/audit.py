@@ -8,6 +8,7 @@ import os
 import random
 import re
 import subprocess
+from dataclasses import dataclass
 from decimal import Decimal
 from itertools import combinations, product
 from math import atan2, ceil, cos, exp, hypot, pi, radians, sin, sqrt, tau
@@ -44,6 +45,90 @@ def worst(pairs):
     return Decimal(ceil(100 * max((delta_e(*pair) for pair in pairs), default=0))) / 100
 
 
+@dataclass
+class Roll:
+    name: str
+    yards: Decimal
+    colors: list
+
+    def spread(self):
+        return worst(combinations(self.colors, 2))
+
+
+@dataclass
+class Standard:
+    reading: str
+    limit: str
+
+    def color(self):
+        return lab(dict(zip("XYZ", self.reading.split(","))))
+
+    def distance(self, roll):
+        return worst(product([self.color()], roll.colors))
+
+    def is_too_far(self, roll):
+        return self.distance(roll) > Decimal(self.limit)
+
+    def off_shade_reason(self, roll):
+        distances = [worst([(self.color(), swatch)]) for swatch in roll.colors]
+        at = distances.index(max(distances))
+        gaps = [round(mine - theirs, 2) for mine, theirs in zip(roll.colors[at], self.color())]
+        words = ("darker", "lighter"), ("greener", "redder"), ("bluer", "yellower")
+        ways = ", ".join(f"{abs(gap):.2f} {pair[gap > 0]}" for gap, pair in zip(gaps, words) if gap)
+        reason = f"its swatch {at + 1} is {distances[at]:.2f} from the standard"
+        return reason + (ways and f": {ways}")
+
+
+@dataclass
+class Terms:
+    tolerance: str
+    min_lot: int
+    standard: Standard = None
+    reserve: list = ()
+
+    def options(self):
+        options = ["-t", self.tolerance, "-m", str(self.min_lot)]
+        options += [f"--reserve={name}" for name in self.reserve]
+        if standard := self.standard:
+            options += ["--standard", standard.reading, "--standard-tolerance", standard.limit]
+        return options
+
+
+@dataclass
+class Section:
+    kind: str  # the line of the totals that it counts toward
+    title: str
+    rolls: list
+    lines: list  # one for each roll
+
+    def yards(self):
+        return sum(roll.yards for roll in self.rolls)
+
+
+def read_rolls(path):
+    rolls = {}
+    with open(path) as file:
+        for row in csv.DictReader(file):
+            roll = rolls.setdefault(row["roll"], Roll(row["roll"], Decimal(row["yards"]), []))
+            roll.colors.append(lab(row))
+    return rolls
+
+
+def run_program(path, terms):
+    command = [os.environ["PROGRAM"], path, *terms.options()]
+    return subprocess.run(command, check=True, capture_output=True, encoding="utf-8").stdout
+
+
+def parse_report(report, rolls):
+    _, *blocks, totals = report.split("\n\n")
+    sections = []
+    for block in blocks:
+        title, *lines = block.splitlines()
+        kind = "Sellable" if title.startswith("Lot") else title.split(":")[0]
+        sections.append(Section(kind, title, [rolls[line.split()[0]] for line in lines], lines))
+    return sections, totals
+
+
 def shortfall(last_line):
     if last_line == "No grouping sells more.":
         return 0
@@ -51,80 +136,90 @@ def shortfall(last_line):
     return Decimal(re.fullmatch(pattern, last_line)[1].replace(",", ""))
 
 
-def off_shade_reason(standard, swatches):
-    distances = [worst([(standard, swatch)]) for swatch in swatches]
-    at = distances.index(max(distances))
-    gaps = [round(mine - theirs, 2) for mine, theirs in zip(swatches[at], standard)]
-    words = ("darker", "lighter"), ("greener", "redder"), ("bluer", "yellower")
-    ways = ", ".join(f"{abs(gap):.2f} {pair[gap > 0]}" for gap, pair in zip(gaps, words) if gap)
-    return f"its swatch {at + 1} is {distances[at]:.2f} from the standard" + (ways and f": {ways}")
-
-
-def audit(path, tolerance, min_lot, sells_at_least, ceiling, standard=None, limit=None, reserve=()):
-    yards, colors = {}, {}
-    with open(path) as file:
-        for row in csv.DictReader(file):
-            yards[row["roll"]] = Decimal(row["yards"])
-            colors.setdefault(row["roll"], []).append(lab(row))
-
-    command = [os.environ["PROGRAM"], path, "-t", tolerance, "-m", str(min_lot)]
-    command += [f"--reserve={name}" for name in reserve]
-    sums, too_far = {"Sellable": 0, "Left over": 0, "Held back": 0}, set()
-    if standard:
-        command += ["--standard", standard, "--standard-tolerance", limit]
-        approved = lab(dict(zip("XYZ", standard.split(","))))
-        distances = {name: worst(product([approved], colors[name])) for name in colors}
-        too_far = {name for name in colors if distances[name] > Decimal(limit)}
-        sums["Off shade"] = 0
-
-    report = subprocess.run(command, check=True, capture_output=True, encoding="utf-8").stdout
-    _, *sections, totals = report.split("\n\n")
-
-    seen, lots = [], []
+def check_listing(sections, rolls):
+    """Every roll is listed once, in file order, under a title that adds up."""
+    seen = []
     for section in sections:
-        title, *lines = section.splitlines()
-        names = [line.split()[0] for line in lines]
-        length = sum(yards[name] for name in names)
-        kind = "Sellable" if title.startswith("Lot") else title.split(":")[0]
+        names = [roll.name for roll in section.rolls]
         seen += names
-        sums[kind] += length
-        assert f", {length:,.2f} yd" in title, title
-        assert names == [name for name in yards if name in names], f"not in file order: {title}"
+        assert f", {section.yards():,.2f} yd" in section.title, section.title
+        assert names == [name for name in rolls if name in names], f"out of order: {section.title}"
+    assert sorted(seen) == sorted(rolls), "a roll is missing or repeated"
 
-        for name, line in zip(names, lines):
-            assert line.endswith("  reserved") == (name in reserve), line
-            assert kind != "Sellable" or name not in reserve, line
-            line = line.removesuffix("  reserved")
-            spread = worst(combinations(colors[name], 2))
-            assert f" {yards[name]:,.2f} yd " in line, line
-            assert (spread > Decimal(tolerance)) == (kind == "Held back"), line
-            assert kind == "Held back" or (name in too_far) == (kind == "Off shade"), line
-            if kind == "Held back":
-                reason = f"differ by {spread:.2f}"
-                if name in too_far:
-                    reason += f", and it's {distances[name]:.2f} from the standard"
-                assert line.endswith(reason), line
-            elif kind == "Off shade":
-                assert line.endswith(f" yd  {off_shade_reason(approved, colors[name])}"), line
-            elif standard:
-                assert line.endswith(f"  {distances[name]:.2f} from the standard"), line
 
-        if kind == "Sellable":
-            gaps = {(a, b): worst(product(colors[a], colors[b])) for a, b in combinations(names, 2)}
-            shown, a, b = re.search(r"worst match (\S+) between (\S+) and ([^,]+)", title).groups()
-            assert Decimal(shown) == gaps[a, b] == max(gaps.values()) <= Decimal(tolerance), title
-            assert length >= min_lot, title
-            lots.append(length)
-            if standard:
-                farthest = max(distances[name] for name in names)
-                assert title.endswith(f", up to {farthest:.2f} from the standard"), title
+def check_rows(section, terms):
+    """Each row has its roll's length, and is reserved or held back exactly when it should be."""
+    for roll, line in zip(section.rolls, section.lines):
+        assert f" {roll.yards:,.2f} yd " in line, line
+        assert line.endswith("  reserved") == (roll.name in terms.reserve), line
+        assert (roll.spread() > Decimal(terms.tolerance)) == (section.kind == "Held back"), line
+        if section.kind == "Held back":
+            reason = f"differ by {roll.spread():.2f}" + held_remark(roll, terms.standard)
+            assert line.removesuffix("  reserved").endswith(reason), line
 
-    assert sorted(seen) == sorted(yards), "a roll is missing or repeated"
-    assert lots == sorted(lots, reverse=True), "the longest lot isn't first"
-    for label, length in [*sums.items(), ("Total", sum(yards.values()))]:
+
+def held_remark(roll, standard):
+    if standard and standard.is_too_far(roll):
+        return f", and it's {standard.distance(roll):.2f} from the standard"
+    return ""
+
+
+def check_lots(lots, terms):
+    for lot in lots:
+        pairs = combinations(lot.rolls, 2)
+        gaps = {(a.name, b.name): worst(product(a.colors, b.colors)) for a, b in pairs}
+        shown, a, b = re.search(r"worst match (\S+) between (\S+) and ([^,]+)", lot.title).groups()
+        assert Decimal(shown) == gaps[a, b] == max(gaps.values()), lot.title
+        assert Decimal(shown) <= Decimal(terms.tolerance), lot.title
+        assert lot.yards() >= terms.min_lot, lot.title
+        assert not any(roll.name in terms.reserve for roll in lot.rolls), lot.title
+    lengths = [lot.yards() for lot in lots]
+    assert lengths == sorted(lengths, reverse=True), "the longest lot isn't first"
+
+
+def check_against_standard(section, standard):
+    """An even roll is off shade exactly when it's too far, and the distances shown are true."""
+    if section.kind == "Held back":
+        return
+    for roll, line in zip(section.rolls, section.lines):
+        assert standard.is_too_far(roll) == (section.kind == "Off shade"), line
+        if section.kind == "Off shade":
+            ending = f" yd  {standard.off_shade_reason(roll)}"
+        else:
+            ending = f"  {standard.distance(roll):.2f} from the standard"
+        assert line.removesuffix("  reserved").endswith(ending), line
+    if section.kind == "Sellable":
+        farthest = max(standard.distance(roll) for roll in section.rolls)
+        assert section.title.endswith(f", up to {farthest:.2f} from the standard"), section.title
+
+
+def check_totals(totals, sections, rolls, terms):
+    kinds = ["Sellable", "Left over", "Held back"] + (["Off shade"] if terms.standard else [])
+    sums = dict.fromkeys(kinds, 0)
+    for section in sections:
+        assert section.kind in kinds, section.title
+        sums[section.kind] += section.yards()
+    sums["Total"] = sum(roll.yards for roll in rolls.values())
+    for label, length in sums.items():
         assert re.search(rf"^{label} +{length:,.2f} yd", totals, re.MULTILINE), totals
-    assert sums["Sellable"] >= sells_at_least, totals
-    assert sums["Sellable"] + shortfall(totals.splitlines()[-1]) == ceiling, totals
+
+
+def audit(path, terms, sells_at_least, ceiling):
+    rolls = read_rolls(path)
+    sections, totals = parse_report(run_program(path, terms), rolls)
+    lots = [section for section in sections if section.kind == "Sellable"]
+
+    check_listing(sections, rolls)
+    check_lots(lots, terms)
+    check_totals(totals, sections, rolls, terms)
+    for section in sections:
+        check_rows(section, terms)
+        if terms.standard:
+            check_against_standard(section, terms.standard)
+
+    sold = sum(lot.yards() for lot in lots)
+    assert sold >= sells_at_least, totals
+    assert sold + shortfall(totals.splitlines()[-1]) == ceiling, totals
 
 
 def write_large_run(path, count):
@@ -148,24 +243,30 @@ def in_many_orders(path):
         yield "shuffled.csv"
 
 
+NAVY = SAMPLES / "navy-twill.csv"
+KHAKI = SAMPLES / "khaki-drift.csv"
+RED = SAMPLES / "red-three-vats.csv"
+LARGE = "large.csv"
+write_large_run(LARGE, 1000)
+
 # These figures are from the program itself. They show if its search or its ceiling changes.
-audit(SAMPLES / "navy-twill.csv", "1", 200, sells_at_least=660.5, ceiling=660.5)
-audit(SAMPLES / "khaki-drift.csv", "0.8", 350, sells_at_least=1874.5, ceiling=1874.5)
-audit(SAMPLES / "red-three-vats.csv", "1", 500, sells_at_least=4200, ceiling=4246)
-for path in in_many_orders(SAMPLES / "khaki-drift.csv"):
-    audit(path, "1.2", 700, sells_at_least=778.5, ceiling=1351)
-for path in in_many_orders(SAMPLES / "red-three-vats.csv"):
-    audit(path, "1.8", 1450, sells_at_least=4427, ceiling=4683.5)
-write_large_run("large.csv", 1000)
-audit("large.csv", "1", 800, sells_at_least=79_000, ceiling=79_519)
-audit("large.csv", "1", 8000, sells_at_least=34_000, ceiling=55_794)
-audit(SAMPLES / "navy-twill.csv", "1", 200, sells_at_least=660.5, ceiling=660.5,
-      standard="4.403,4.415,10.339", limit="1")
-audit(SAMPLES / "red-three-vats.csv", "1", 500, sells_at_least=3372.5, ceiling=3372.5,
-      standard="21.037,12.715,5.515", limit="1.5")
-audit("large.csv", "1", 800, sells_at_least=64_000, ceiling=64_593,
-      standard="20.5,12.5,5.5", limit="1.5")
-audit(SAMPLES / "navy-twill.csv", "1", 200, sells_at_least=476, ceiling=476,
-      reserve=["N02", "N06", "N08"])
-audit("large.csv", "1", 800, sells_at_least=42_500, ceiling=42_929,
-      standard="20.5,12.5,5.5", limit="1.5", reserve=[f"R{at}" for at in range(0, 1000, 3)])
+audit(NAVY, Terms("1", 200), sells_at_least=660.5, ceiling=660.5)
+audit(KHAKI, Terms("0.8", 350), sells_at_least=1874.5, ceiling=1874.5)
+audit(RED, Terms("1", 500), sells_at_least=4200, ceiling=4246)
+for path in in_many_orders(KHAKI):
+    audit(path, Terms("1.2", 700), sells_at_least=778.5, ceiling=1351)
+for path in in_many_orders(RED):
+    audit(path, Terms("1.8", 1450), sells_at_least=4427, ceiling=4683.5)
+audit(LARGE, Terms("1", 800), sells_at_least=79_000, ceiling=79_519)
+audit(LARGE, Terms("1", 8000), sells_at_least=34_000, ceiling=55_794)
+
+navy_standard = Standard("4.403,4.415,10.339", limit="1")
+red_standard = Standard("21.037,12.715,5.515", limit="1.5")
+large_standard = Standard("20.5,12.5,5.5", limit="1.5")
+audit(NAVY, Terms("1", 200, navy_standard), sells_at_least=660.5, ceiling=660.5)
+audit(RED, Terms("1", 500, red_standard), sells_at_least=3372.5, ceiling=3372.5)
+audit(LARGE, Terms("1", 800, large_standard), sells_at_least=64_000, ceiling=64_593)
+
+every_third = [f"R{at}" for at in range(0, 1000, 3)]
+audit(NAVY, Terms("1", 200, reserve=["N02", "N06", "N08"]), sells_at_least=476, ceiling=476)
+audit(LARGE, Terms("1", 800, large_standard, every_third), sells_at_least=42_500, ceiling=42_929)
