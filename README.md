@@ -1,14 +1,26 @@
 # Fabric Shade Lot Sorter
 
-Groups dyed fabric rolls into lots that match closely enough to sell together. Give it each roll's
-length and XYZ swatch readings, the buyer's tolerance and the smallest lot that they'll take. It
-prints the lots, the worst match in each, the leftovers, and any rolls that are held back for being
-uneven. Given the buyer's standard, it also sets aside the rolls that are off shade. Rolls that
-aren't for sale can be reserved by name.
+After a dye run, no two rolls of fabric are quite the same color, and a buyer only wants rolls that
+can be sewn into one garment. This program groups the rolls into lots that match closely enough to
+sell together, and looks for the grouping that sells the most.
 
-## Running it
-Build it with `stet build`, on Linux with a C compiler and the GNU C library. That writes tmp/main,
-which needs the folder tmp/main.foreign beside it.
+You give it each roll's length and XYZ swatch readings, the buyer's tolerance, and the smallest lot
+that the buyer will take. It prints the lots, the worst match in each, the leftovers, and any rolls
+that are held back for being uneven.
+
+## Sorting a dye run
+Build the program with `stet build`, on Linux with a C compiler and the GNU C library. That writes
+tmp/main, which needs the folder tmp/main.foreign beside it.
+
+The input is a CSV file with a row for each swatch, in which white has Y = 100. Give `-` as the
+file's name to read standard input.
+
+    roll,yards,X,Y,Z
+    N01,75,4.099,4.106,8.959
+    N01,75,4.102,4.108,8.951
+
+This sorts a made-up run of ten rolls into lots of at least 200 yards, in which no two rolls differ
+by more than 1:
 
     $ tmp/main samples/navy-twill.csv --tolerance 1 --min-lot 200
     Tolerance: 1.00 between rolls, 1.00 within a roll (CIEDE2000, D65/10°)
@@ -38,37 +50,18 @@ which needs the folder tmp/main.foreign beside it.
     Total      837.50 yd  in 10 rolls
     No grouping sells more.
 
+N09 is left over because it's too dark for either lot, and too short to be a lot by itself. N08 is
+held back because its own swatches disagree. The last line says either that no grouping sells more,
+or the most that another could add.
+
 The other samples, which are made up too, are a shade that drifts from roll to roll, and three vats
 that overlap:
 
     tmp/main samples/khaki-drift.csv -t 0.8 -m 350
     tmp/main samples/red-three-vats.csv -t 1 -m 500
 
-The input is CSV with a row for each swatch, or `-` for standard input. White has Y = 100.
-
-    roll,yards,X,Y,Z
-    N01,75,4.099,4.106,8.959
-    N01,75,4.102,4.108,8.951
-
-A row is one line. A line break inside any cell is refused, even in the header or a column of notes,
-and the message gives the line where that cell starts. A lone `"`, such as a ditto mark, can cause
-this. A quoted cell may have commas and doubled quotes, so a ditto mark in a note can be written as
-`""""`.
-
-A swatch whose X, Y and Z are all zero is a failed reading, so the file is refused, even if that
-roll's other swatches are good. The message names the roll and the line. One or two zeros are taken.
-
-Some software writes readings with white at 1, which makes rolls seem to match when they don't. So a
-roll is called nearly black if none of its swatches has Y above 1.1, and one line on standard error
-names all that are:
-
-    shadelots: warning: these rolls are nearly black: N2, N3. Is white Y = 100 in their rows?
-
-If every roll is, the warning is about the whole file, and names none. A real deep black is warned
-of too, so the warning changes neither the report nor the exit code.
-
-There's no warning of an impossible reading that's in range, a number that's cut short, or
-fluorescent cloth that's read with white at 1.
+## Options
+The first two are required.
 
 | Option | Meaning |
 |-|-|
@@ -81,32 +74,6 @@ fluorescent cloth that's read with white at 1.
 | `--illuminant` | The light and observer of the readings: `d65-10` unless you choose another from `--help` |
 
 If an option other than `--reserve` is repeated, the last counts.
-
-It exits with 1 for a mistake in the input, 2 for a wrong option or a file that can't be read, 3 if
-the report couldn't be written, and 4 if the C library gave a wrong cube root. It also exits with 2
-if tmp/main.foreign is missing, with 141 if a pipe's reader goes away, and with 101 if the C library
-crashes or the lots fail one of the checks below.
-
-## Roll names
-Names that look the same are one roll, in the file and in `--reserve`. Characters that can't be seen
-are ignored, U+2010 and U+2011 count as a plain hyphen, and a no-break space or a blank Braille cell
-(U+2800) counts as a space.
-
-A name that could sell cloth that you don't have gets the file refused. That exits with 1, prints no
-report, and gives the name and the line. These are refused:
-- Two names that differ only in case, in a letter's form (such as full width), by another dash
-  (U+2012 to U+2015, or U+2212), in spaces, in zeros that begin a run of digits, or in any mix of
-  those. So `N1` beside `N 1` is refused, as is `007` beside `7`. A gap between two digits still
-  counts, so `1 12` and `11 2` are two rolls. So are `N-1` and `N1`.
-- A name that has no letter or digit, in any alphabet, such as a ditto mark.
-- A whole name of total, totals, subtotal, grand total, sum, average, avg or mean, as it's seen, in
-  any case, with or without a colon after it. `Total 2` and `Summer` are rolls.
-
-A name with a control character or a direction mark is refused too, and the message gives its line.
-
-Other spellings of one roll count twice, if each gives its length, and other words for a total are
-rolls. Names in different alphabets are different rolls even if they look alike, as a Latin A and a
-Cyrillic А do.
 
 ## Sorting against a standard
 A lot can match itself and still be the wrong shade. With `--standard`, a roll is off shade if any
@@ -143,11 +110,8 @@ of its swatches is too far from the one that the buyer approved, and the lots ar
     No grouping sells more.
 
 A roll's distance is its farthest swatch's. An off-shade roll says how that swatch's L\*, a\* and b\*
-differ from the standard's, so that it can be corrected. In those figures, an exact half may round
-either way. An uneven roll is held back whatever its distance. The last line speaks only of groupings
-that sell no off-shade roll.
-
-If the standard's Y is 1.1 or less, it's still used, with a warning that it's nearly black.
+differ from the standard's, so that it can be corrected. An uneven roll is held back whatever its
+distance. The last line speaks only of groupings that sell no off-shade roll.
 
 ## Reserving rolls
 If a roll is promised to someone else or kept for samples, name it with `--reserve`. It goes with
@@ -191,10 +155,57 @@ mistake in the file is reported first:
 
     shadelots: --reserve: no roll is named "n02"
 
+## Mistakes and warnings
+A mistake in the file stops the run, with a message and no report.
+
+Each row has to be one line. A line break inside any cell is refused, even in the header or a column
+of notes, and the message gives the line where that cell starts. A lone `"`, such as a ditto mark,
+can cause this. A quoted cell may have commas and doubled quotes, so a ditto mark in a note can be
+written as `""""`.
+
+A swatch whose X, Y and Z are all zero is a failed reading, so the file is refused, even if that
+roll's other swatches are good. The message names the roll and the line. One or two zeros are taken.
+
+Some software writes readings with white at 1, which makes rolls seem to match when they don't. So a
+roll is called nearly black if none of its swatches has Y above 1.1, and one line on standard error
+names all that are:
+
+    shadelots: warning: these rolls are nearly black: N2, N3. Is white Y = 100 in their rows?
+
+If every roll is, the warning is about the whole file, and names none. A standard whose Y is 1.1 or
+less gets a warning of its own, and is still used. A real deep black is warned of too, so these
+warnings change neither the report nor the exit code.
+
+| Exit code | Meaning |
+|-|-|
+| 1 | The input has a mistake. |
+| 2 | An option is wrong, the file can't be read, or tmp/main.foreign is missing. |
+| 3 | The report couldn't be written. |
+| 4 | The C library gave a wrong cube root. |
+| 101 | The C library crashed, or the lots failed one of the checks that are made on every run. |
+| 141 | The reader of a pipe went away. |
+
+## Roll names
+Names that look the same are one roll, in the file and in `--reserve`. Characters that can't be seen
+are ignored, U+2010 and U+2011 count as a plain hyphen, and a no-break space or a blank Braille cell
+(U+2800) counts as a space.
+
+A name that could sell cloth that you don't have gets the file refused. That exits with 1, prints no
+report, and gives the name and the line. These are refused:
+- Two names that differ only in case, in a letter's form (such as full width), by another dash
+  (U+2012 to U+2015, or U+2212), in spaces, in zeros that begin a run of digits, or in any mix of
+  those. So `N1` beside `N 1` is refused, as is `007` beside `7`. A gap between two digits still
+  counts, so `1 12` and `11 2` are two rolls. So are `N-1` and `N1`.
+- A name that has no letter or digit, in any alphabet, such as a ditto mark.
+- A whole name of total, totals, subtotal, grand total, sum, average, avg or mean, as it's seen, in
+  any case, with or without a colon after it. `Total 2` and `Summer` are rolls.
+
+A name with a control character or a direction mark is refused too, and the message gives its line.
+
 ## How it sorts
 Readings are converted to CIELAB with glibc's `cbrt`, which runs in a sandbox with no access to your
 files or the network. Two rolls match if every swatch of one is within tolerance of every swatch of
-the other.
+the other, since any part of one may be sewn to any part of the other.
 
 Rolls that can't be in any lot are set aside, and the rest are split into families that have no
 matches between them. A family of up to 16 rolls is solved exactly, and a larger one by simulated
@@ -202,19 +213,22 @@ annealing, which then tries to make more lots from the leftovers and from rolls 
 can spare. If cloth is still unsold, a second search reshapes the lots. It tries one lot more or
 fewer, and moves many rolls at once, which helps most when there are a few long lots.
 
-That can still miss the best grouping. So above 16 rolls, looser terms can sell less, and so can the
-same rows in another order. The report's last line says either that no grouping sells more, or the
-most that one could add. That figure is a ceiling, and is often far too hopeful.
+## Known limits
+- In a family of more than 16 rolls, the search can miss the best grouping. So looser terms can sell
+  less, and so can the same rows in another order. The figure in the report's last line is a
+  ceiling, and is often far too hopeful.
+- A run of 200 rolls with three swatches each takes under a second. One of 2,000 takes 5 to 25
+  seconds, and one of 5,000 up to about two minutes.
+- There's no warning of an impossible reading that's in range, a number that's cut short, or
+  fluorescent cloth that's read with white at 1.
+- A roll that's spelled two ways counts twice, if each gives its length and the rules for names don't
+  catch it. Names in different alphabets are different rolls even if they look alike, as a Latin A
+  and a Cyrillic А do. A word for a total that isn't listed above, such as `Sub total`, is a roll.
+- In the figures that say which way a roll is off shade, an exact half may round either way.
 
-A run of 200 rolls with three swatches each takes under a second. One of 2,000 takes 5 to 25
-seconds, and one of 5,000 up to about two minutes.
-
-## What's proved, checked and tested
-The proofs cover the sorting, in runs that finish. Reading the file and the options, working out
-color differences and printing the report are only tested. So is deciding which names are the same:
-if one roll's rows are taken for two rolls, the rules below treat it as two.
-
-**Proved,** for any rolls and whatever the search finds:
+## What's proved
+The proofs are about the sorting. They hold for any rolls and whatever the search finds, in every
+run that finishes.
 - Every roll is in exactly one place (a lot, the leftovers, off shade or held back), and the yardage
   adds up.
 - A roll is held back exactly when two of its swatches differ by more than the swatch tolerance, and
@@ -222,47 +236,50 @@ if one roll's rows are taken for two rolls, the rules below treat it as two.
 - With a standard, every swatch of every roll in a lot or the leftovers is within the standard's
   tolerance. Each off-shade roll's reason names a swatch that isn't, with its true distance. Without
   a standard, no roll is off shade.
-- A roll's distance from the standard is its farthest swatch's, and the first counts in a tie. That
-  an off-shade roll's reason names this very swatch is only tested.
-- `--reserve` finds just the rolls that you name, and fails exactly when a name matches none. The
-  sorting puts no reserved roll in a lot. Passing the rolls from the first step to the second is only
-  tested.
+- A roll's distance from the standard is its farthest swatch's, and the first counts in a tie.
+- The lookup for `--reserve` finds just the rolls that you name, and fails exactly when a name
+  matches none. The sorting puts no roll in a lot if it's told that the roll is reserved.
 - A lot's worst match is between two of its rolls, and no two match worse.
 - The report's last line never understates how much more could be sold, and says "No grouping sells
   more" only when that's so. It speaks of groupings that meet the buyer's terms and sell no uneven,
-  off-shade or reserved roll. This relies on the last check below.
-- No roll is sorted with a swatch that reads 0, 0, 0. That such a file is refused, and that other
-  readings are taken, is only tested.
-- No roll is read from the file unless its name has passed the checks for a letter or digit and for
-  a word for a total. That those checks pick out the right names is only tested.
-- Reshaping replaces annealing's lots only with lots that hold more yards, since it compares the two
-  on every run. That annealing itself finds as much as it used to is only tested.
+  off-shade or reserved roll.
+- No roll is read from the file with a swatch of 0, 0, 0, or with a name that hasn't passed the
+  checks for a letter or digit and for a word for a total.
 - Converting the readings keeps each roll's name, length and number of swatches.
 
-**Checked on every run,** with a proof that the check can't be skipped. If one fails, there's no
-report.
+The claims are in src/, beside the code that they're about, and the longer arguments for the last
+line are in src/rivals.stet and src/proofs/. `stet prove` proves them.
+
+## What's checked on every run
+The program checks these as it runs, and it's proved that the checks can't be skipped. If one of the
+first three fails, there's no report.
 - Any two rolls in a lot are within tolerance, swatch against swatch, and no lot is too short.
 - Each cube root from C, when cubed, gives its number back to one part in 10^14, or for a number
-  that's all but 0, to within 10^-307. The check's own arithmetic is only tested.
-- The lots hold as many yards as the search counted when it worked out the last line.
+  that's all but 0, to within 10^-307.
+- The lots hold as many yards as the search counted. The proof about the last line relies on this.
+- The second search's lots replace annealing's only if they hold more yards.
 
-**Only tested:**
-- That the search's lots pass those checks, how much is sold from a family of more than 16 rolls,
-  that the last line isn't more hopeful than it needs to be, and that fewer lots are preferred. Small
-  runs are compared with trying every grouping, and runs of a few long lots with the best way to cut
-  them by shade. Some other large ones are built so that all of them can be sold.
-- The CIELAB and CIEDE2000 formulas, against published values, and that a difference is the same in
-  both directions.
-- Each light's white, against its X and Z and against its chromaticity. All the published figures in
-  the tests were written from memory, and haven't been compared with a copy of the standards.
-- Reading and converting the standard, its warning, each lot's farthest distance, what's said of a
-  held roll's distance, which way a swatch is off, and that a report with no standard has none of
-  these.
-- That just the reserved rolls' rows say `reserved`, and the message about an unknown name.
-- Reading the options and the CSV, which includes that no line is lost and deciding which rows are
-  one roll, the warnings about nearly black rolls, and printing the report. test/audit.py works out
-  the colors again in Python, and audits the built program's reports on the samples and on 1,000
-  rolls.
+## What's only tested
+`stet test --scripts` runs the tests. Those of the whole command are in src/main.tests and
+src/command/.
+- **Reading the file and the options** is only tested. That includes losing no line, refusing just
+  the readings and names that should be refused, reading and converting the standard, and passing
+  the reserved rolls from the lookup to the sorting.
+- **Deciding which names are the same** is only tested. If one roll's rows were taken for two rolls,
+  the proofs would treat it as two.
+- **The colors** are only tested. The CIELAB and CIEDE2000 formulas are compared with published
+  values, and each light's white with its X and Z and its chromaticity. Those figures were written
+  from memory, and haven't been compared with a copy of the standards. Tests also cover the
+  arithmetic of the cube roots' check, and that a difference is the same in both directions.
+- **How well the search does** is only tested. That means that its lots pass the checks, how much it
+  sells from a family of more than 16 rolls, that the last line isn't more hopeful than it needs to
+  be, and that fewer lots are preferred. Small runs are compared with trying every grouping, and runs
+  of a few long lots with the best way to cut them by shade. Other large ones are built so that all
+  of them can be sold, or have to sell at least a recorded figure for annealing.
+- **Printing the report, the messages and the warnings** is only tested. That includes each lot's
+  farthest distance, what's said of a held roll's distance, that an off-shade roll's reason names its
+  farthest swatch, and which way that swatch is off. It also includes that a report with no standard
+  has none of these, and that just the reserved rolls' rows say `reserved`.
 
-The claims are in src/, beside the code that they're about, and the longer arguments for the last
-line are in src/rivals.stet and src/proofs/.
+test/audit.py works out the colors again in Python, and audits the built program's reports on the
+samples and on 1,000 rolls.
