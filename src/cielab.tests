@@ -67,7 +67,7 @@ test "a color converts back to its reading" (reading: Xyz, white: Illuminant) {
   expect converts_back(reading, white)
 }
 
-test "so does one on either side of where the line meets the curve" {
+test "a color converts back on either side of where the line meets the curve" {
   level = each(0.1, 0.8, 0.8856, 0.8857, 0.9, 2.0)
   expect converts_back(Xyz { x: level, y: level, z: level }, :d65_10)
 }

@@ -12,7 +12,7 @@ test "the library's root of any finite number passes the check" (numbers: List<F
   expect checked(finite).size == finite.size
 }
 
-test "so do its roots across the range of readings" {
+test "the library's roots pass the check across the range of readings" {
   numbers = List.filled_by(200_000, step => F64(step) / 7_001.0)
   expect checked(numbers).size == numbers.size
 }
